@@ -1,0 +1,3 @@
+# labels
+
+Short, distinct labels for paths and other names that have several parts. SPEC.md describes it.
