@@ -1,0 +1,26 @@
+// A name, and how much of it its label shows.
+
+must only panic explicitly
+
+import ./label { Label, abbreviate }
+
+// `is_shown` says which of the name's parts are in the label.
+pub type Entry<Part: Owned + Key + Copy> {
+  pub readonly name: List<Part>,
+  pub readonly is_shown: List<Bool>,
+  pub readonly label: Label<Part>,
+} where is_shown.size == name.size
+
+// Starts with only the required parts shown.
+internal fn Entry.new(take name: List<Part>, is_required: fn([Part], Int) -> Bool) -> Entry<Part> {
+  is_shown = List.filled_by(name.size, at => is_required(name, at))
+  label = abbreviate(name, is_shown)
+  Entry { name, is_shown, label }
+}
+
+internal fn Entry.reveal_part(edit self, at: Size) {
+  require at < @name.size
+
+  @is_shown[at] = true
+  @label = abbreviate(@name, @is_shown)
+}

@@ -1,0 +1,86 @@
+// In these examples each letter is a part, and a * is a gap.
+fn name_of(letters: Str) -> List<Char> { letters.char_list() }
+
+fn spelled(label: Label<Char>) -> Text {
+  var letters = ""
+  for piece in label.pieces {
+    letters.push_char(if piece is :part(letter) { letter } else { '*' })
+  }
+
+  letters
+}
+
+fn label_from(letters: Str) -> Label<Char> {
+  Label { pieces: letters.chars.map(c => if c == '*' { Piece.gap } else { Piece.part(c) }) }
+}
+
+// Takes names with spaces between them, and returns their labels in the same form.
+fn labeled(words: Str, is_required: fn([Char], Int) -> Bool) -> Text {
+  names = words.words().map(name_of)
+  labels = Labels.new(names, is_required)
+  names.map(name => spelled(labels.label_of(name) else panic("no label"))).join(" ")
+}
+
+fn capitals(name: [Char], at: Int) -> Bool { name[at] is 'A'..='Z' }
+
+test "names that differ in their required parts show nothing else" {
+  expect labeled("abc abd e", last_part) == "*c *d e"
+  expect labeled("aXb aYc", capitals) == "*X* *Y*"
+}
+
+test "names that look alike hide what they share" {
+  expect labeled("raxyf rbxyf", last_part) == "*a*f *b*f"
+  expect labeled("paxy pbxy", no_part) == "*a* *b*"
+}
+
+test "a name stops revealing as soon as it stands alone" {
+  expect labeled("raxf rbxf rcyf", last_part) == "*axf *bxf *yf"
+}
+
+test "a name that's the tail of another shows where it starts" {
+  expect labeled("bxf abxf", last_part) == "b*f a*f"
+  expect labeled("f af", last_part) == "f *f"
+  expect labeled("a aa aaa", no_part) == "a a* *a*"
+  expect labeled("axf aaxf", last_part) == "axf aa*f"
+}
+
+test "required parts show wherever they are, even if they're shared" {
+  expect labeled("aRbcxSd aRbcySd", capitals) == "*R*xS* *R*yS*"
+  expect labeled("rab rcb", first_part) == "ra* rc*"
+}
+
+test "a label is never just a gap" {
+  expect labeled("abc", no_part) == "*c"
+  expect labeled("abc aXc", capitals) == "*c *X*"
+}
+
+test "a name moves on from a label that another has settled on" {
+  // Only the longest name requires its middle, which the next then reveals for itself.
+  expect labeled("ppaqq rax rbx", (name, at) => name.size == 5 and at == 2) == "*a* *ax *b*"
+}
+
+test "adding a name can change other labels" {
+  expect labeled("raf", last_part) == "*f"
+  expect labeled("raf rbf", last_part) == "*af *bf"
+}
+
+test "a repeated name counts once" {
+  expect labeled("raf raf", last_part) == "*f *f"
+  expect Labels.new(["b", "a", "b"].map(name_of), last_part).entries.map(e => e.name)
+    == [['a'], ['b']]
+}
+
+test "the set can be empty, and so can a name" {
+  expect Labels<Char>.new([], last_part).entries.is_empty()
+
+  labels = Labels.new(["", "ab"].map(name_of), no_part)
+  expect labels.label_of([]) == label_from("")
+  expect labels.resolve(label_from("")) == name_of("")
+}
+
+test "only the set's own names and labels are found" {
+  labels = Labels.new(["raf", "rcf"].map(name_of), last_part)
+  expect labels.resolve(label_from("*af")) == name_of("raf")
+  expect labels.resolve(label_from(each("*f", "raf", "*bf", "*", ""))) is none
+  expect labels.label_of(name_of(each("a", "rbf", "z", "af", ""))) is none
+}
