@@ -9,8 +9,9 @@ must only panic explicitly
 
 import ./entry as entry_module
 import ./label as label_module
-import ./refine { refine }
+import ./refine as refinement
 
+pub type End = refinement.End
 pub type Entry<Part: Owned + Key + Copy> = entry_module.Entry<Part>
 pub type Label<Part: Owned> = label_module.Label<Part>
 pub type Piece<Part: Owned> = label_module.Piece<Part>
@@ -23,14 +24,18 @@ pub type Labels<Part: Owned + Key + Copy + Ordered> {
 }
 
 // Finds a label for each name. A name that's given twice counts once. `is_required(name, at)` says
-// whether the part at that position must always show.
-pub fn Labels.new(names: [List<Part>], is_required: fn([Part], Int) -> Bool) -> Labels<Part> {
+// whether the part at that position must always show, and `from` is the end that's tried first.
+pub fn Labels.new(
+  names: [List<Part>],
+  is_required: fn([Part], Int) -> Bool,
+  from: End = :last,
+) -> Labels<Part> {
   var distinct = names.sorted()
   distinct.dedup()
 
   var entries = List<Entry<Part>>()
   for name in take distinct { entries.push(Entry.new(name, is_required)) }
-  owners = refine(edit entries)
+  owners = refinement.refine(edit entries, from)
   Labels { entries, owners }
 }
 

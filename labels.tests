@@ -15,9 +15,9 @@ fn label_from(letters: Str) -> Label<Char> {
 }
 
 // Takes names with spaces between them, and returns their labels in the same form.
-fn labeled(words: Str, is_required: fn([Char], Int) -> Bool) -> Text {
+fn labeled(words: Str, is_required: fn([Char], Int) -> Bool, from: End = :last) -> Text {
   names = words.words().map(name_of)
-  labels = Labels.new(names, is_required)
+  labels = Labels.new(names, is_required, from)
   names.map(name => spelled(labels.label_of(name) else panic("no label"))).join(" ")
 }
 
@@ -47,6 +47,13 @@ test "a name that's the tail of another shows where it starts" {
 test "required parts show wherever they are, even if they're shared" {
   expect labeled("aRbcxSd aRbcySd", capitals) == "*R*xS* *R*yS*"
   expect labeled("rab rcb", first_part) == "ra* rc*"
+}
+
+test "either end can be tried first" {
+  expect labeled("raxf rbyf", no_part, :last) == "*x* *y*"
+  expect labeled("raxf rbyf", no_part, :first) == "*a* *b*"
+  expect labeled("abc", no_part, :first) == "a*"
+  expect labeled("rxb rxba", first_part, :first) == "r*b r*a"
 }
 
 test "a label is never just a gap" {
