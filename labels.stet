@@ -10,11 +10,15 @@ must only panic explicitly
 import ./entry as entry_module
 import ./label as label_module
 import ./refine as refinement
+import ./style as style_module
 
+pub type BadQuotes = style_module.BadQuotes
+pub type BadStyle = style_module.BadStyle
 pub type End = refinement.End
 pub type Entry<Part: Owned + Key + Copy> = entry_module.Entry<Part>
 pub type Label<Part: Owned> = label_module.Label<Part>
 pub type Piece<Part: Owned> = label_module.Piece<Part>
+pub type Style = style_module.Style
 
 // A set of names and their labels. It never changes, since one more name can change other labels.
 // `entries` has each name once, in ascending order.

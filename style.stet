@@ -1,0 +1,109 @@
+// Prints labels as text, and reads them back. A part that could be mistaken for a gap or for
+// several parts goes in double quotes, where a quote of its own is doubled, as in CSV.
+
+must only panic explicitly
+
+import ./label { Label, Piece }
+
+const quote = "\""
+const doubled_quote = "\"\""
+
+// What goes between a label's pieces, and what stands for a gap.
+pub type Style { pub readonly separator: Text, pub readonly gap: Text }
+  where not separator.is_empty()
+
+// Each of these would let two labels print the same.
+pub type BadStyle = empty_mark | quote_in_mark | separator_in_gap
+
+BadStyle is Shown {
+  fn text(self) -> Text {
+    match self {
+      :empty_mark => "the separator and the gap mark can't be empty"
+      :quote_in_mark => "the separator and the gap mark can't contain a double quote"
+      :separator_in_gap => "the gap mark can't contain the separator, or run into it"
+    }
+  }
+}
+
+// A quoted part isn't closed, or is followed by something other than the separator.
+pub data BadQuotes {}
+
+BadQuotes is Shown {
+  fn text(self) -> Text {
+    "a quoted part has to end with a quote, before the next separator"
+  }
+}
+
+pub fn Style.new(separator: Str, gap: Str = "…") -> Style fails BadStyle {
+  if separator.is_empty() or gap.is_empty() { fail :empty_mark }
+  if separator.contains(quote) or gap.contains(quote) { fail :quote_in_mark }
+  if would_be_cut(gap, separator) { fail :separator_in_gap }
+  Style { separator, gap }
+}
+
+// Different labels give different texts, provided that different parts do.
+pub fn Style.format<Part: Owned + Shown>(self, label: Label<Part>) -> Text {
+  fields = label.pieces.map(piece => match piece {
+    :part(part) => @format_part("{part}")
+    :gap => @gap
+  })
+
+  // The empty text is the label that has no pieces, so a lone empty part needs its quotes.
+  if fields is [only] and only.is_empty() { quoted("") } else { fields.join(@separator) }
+}
+
+fn Style.format_part(self, take part: Text) -> Text {
+  is_ambiguous = part == @gap or part.starts_with(quote) or would_be_cut(part, @separator)
+  if is_ambiguous { quoted(part) } else { part }
+}
+
+fn quoted(part: Str) -> Text { "{quote}{part.replace(quote, doubled_quote)}{quote}" }
+
+// Whether a reader would find a separator before the one that follows this field. It isn't enough
+// to look inside the field, since "a:" runs into "::".
+fn would_be_cut(field: Str, separator: Str) -> Bool {
+  (field + separator).find_bytes(separator) != field.size
+}
+
+// Undoes `format`, for a label whose parts are text.
+pub fn Style.parse(self, text: Str) -> Label<Text> fails BadQuotes {
+  var pieces = List<Piece<Text>>()
+  var rest = text
+  while not text.is_empty() {
+    decreases rest.size
+
+    (piece, after) = @parse_piece(rest)
+    pieces.push(piece)
+    rest = after else break
+  }
+
+  Label { pieces }
+}
+
+// Returns the first piece, and what follows the separator after it, if there is one.
+fn Style.parse_piece(self, text: Str) -> (Piece<Text>, Str?) fails BadQuotes {
+  from text
+
+  if text.strip_prefix(quote) is some(inside) {
+    (part, after) = unquote(inside)
+    if after.is_empty() { return (:part(part), none) }
+    return (:part(part), after.strip_prefix(@separator) else fail BadQuotes {})
+  }
+
+  (field, after) = text.cut_text(@separator)
+  (if field == @gap { :gap } else { :part(field) }, after)
+}
+
+// Takes what follows an opening quote, and returns the part and what follows its closing quote.
+fn unquote(text: Str) -> (Text, Str) fails BadQuotes {
+  var part = "", rest = text
+  loop {
+    decreases rest.size
+
+    (plain, after_quote) = rest.cut_text(quote)
+    part.add(plain)
+    after = after_quote else fail BadQuotes {}
+    rest = after.strip_prefix(quote) else return (part, after)
+    part.add(quote)
+  }
+}
