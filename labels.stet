@@ -52,6 +52,19 @@ pub fn Labels.label_of(self, name: [Part]) -> read Label<Part>? {
 // Returns the name that has exactly this label, or none if no name in the set does.
 pub fn Labels.resolve(self, label: Label<Part>) -> [Part]? { @entries[try @owners.get(label)].name }
 
+// Does the whole job for names that are text. It splits each one at the style's separator, and
+// returns the printed labels in the order of `names`.
+pub fn shorten(
+  names: [Text],
+  style: Style,
+  is_required: fn([Text], Int) -> Bool,
+  from: End = :last,
+) -> List<Text> {
+  split_names = names.map(name => style.split(name))
+  labels = Labels.new(split_names, is_required, from)
+  split_names.map(name => style.format(labels.label_of(name) else panic("every name has a label")))
+}
+
 // Three common choices for `is_required`.
 
 pub fn last_part<Part>(name: [Part], at: Int) -> Bool { at == name.size - 1 }

@@ -91,3 +91,27 @@ test "only the set's own names and labels are found" {
   expect labels.resolve(label_from(each("*f", "raf", "*bf", "*", ""))) is none
   expect labels.label_of(name_of(each("a", "rbf", "z", "af", ""))) is none
 }
+
+test "shorten answers in the order that it was asked, repeats included" {
+  paths: List<Text> = ["b/src/x.c", "README", "a/src/x.c", "b/src/x.c"]
+  expect shorten(paths, Style("/"), last_part) == ["b/…/x.c", "README", "a/…/x.c", "b/…/x.c"]
+  expect shorten([], Style("/"), last_part).is_empty()
+}
+
+test "shorten keeps odd paths apart" {
+  expect shorten(["/a/x", "a/x"], Style("/"), last_part) == ["/…/x", "a/x"]
+  expect shorten(["/a/x", "a/x", "a//x"], Style("/"), last_part) == ["…/a/x", "a/x", "…//x"]
+  expect shorten(["…/x", "a/b/x", "y", "a/y"], Style("/"), last_part)
+    == [`"…"/x`, "…/b/x", "y", "…/y"]
+  expect shorten(["", "/"], Style("/"), last_part) == [`""`, "…/"]
+}
+
+test "shorten gives two names the same text only if they're the same" (
+  names: List<Text>,
+  from: End,
+) {
+  texts = shorten(names, Style(each("/", "aa")), no_part, from)
+  for i in 0..names.size {
+    for j in 0..i { expect (texts[i] == texts[j]) == (names[i] == names[j]) }
+  }
+}

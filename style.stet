@@ -41,6 +41,11 @@ pub fn Style.new(separator: Str, gap: Str = "…") -> Style fails BadStyle {
   Style { separator, gap }
 }
 
+// Cuts a whole name into its parts. Empty parts are kept, and quotes mean nothing here.
+pub fn Style.split(self, name: Str) -> List<Text> {
+  name.split_text(@separator).map(part => copy part)
+}
+
 // Different labels give different texts, provided that different parts do.
 pub fn Style.format<Part: Owned + Shown>(self, label: Label<Part>) -> Text {
   fields = label.pieces.map(piece => match piece {
