@@ -2,7 +2,7 @@
 
 must only panic explicitly
 
-import ./label { Label, abbreviate }
+import ./label { Label, abbreviate, abbreviation }
 
 // `is_shown` says which of the name's parts are in the label.
 pub type Entry<Part: Owned + Key + Copy> {
@@ -10,9 +10,13 @@ pub type Entry<Part: Owned + Key + Copy> {
   pub readonly is_shown: List<Bool>,
   pub readonly label: Label<Part>,
 } where is_shown.size == name.size
+  claim identical(@label.pieces, abbreviation(@name, @is_shown, @name.size))
 
 // Starts with only the required parts shown.
 internal fn Entry.new(take name: List<Part>, is_required: fn([Part], Int) -> Bool) -> Entry<Part> {
+  claim result.name == old name
+  claim every at in 0..result.name.size { result.is_shown[at] == is_required(result.name, at) }
+
   is_shown = List.filled_by(name.size, at => is_required(name, at))
   label = abbreviate(name, is_shown)
   Entry { name, is_shown, label }
@@ -20,6 +24,7 @@ internal fn Entry.new(take name: List<Part>, is_required: fn([Part], Int) -> Boo
 
 internal fn Entry.reveal_part(edit self, at: Size) {
   require at < @name.size
+  claim @name == old @name and @is_shown == (old @is_shown).with_item_at(at, true)
 
   @is_shown[at] = true
   @label = abbreviate(@name, @is_shown)

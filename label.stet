@@ -11,9 +11,12 @@ pub data Label<Part: Owned> { pieces: List<Piece<Part>> }
 // Keeps the parts that are marked as shown, and puts one gap for each stretch of the others.
 pub fn abbreviate<Part: Owned + Copy>(name: [Part], is_shown: [Bool]) -> Label<Part> {
   require is_shown.size == name.size
+  claim identical(result.pieces, abbreviation(name, is_shown, name.size))
 
   var pieces = List<Piece<Part>>()
   for at, part in name {
+    invariant identical(pieces, abbreviation(name, is_shown, at))
+
     if is_shown[at] {
       pieces.push(:part(part))
     } else if at == 0 or is_shown[at - 1] {
@@ -22,4 +25,26 @@ pub fn abbreviate<Part: Owned + Copy>(name: [Part], is_shown: [Bool]) -> Label<P
   }
 
   Label { pieces }
+}
+
+// What the first `size` parts of a name look like in its label.
+pub spec fn abbreviation<Part: Owned + Copy>(
+  name: [Part],
+  is_shown: [Bool],
+  size: Int,
+) -> [Piece<Part>] {
+  require 0 <= size <= name.size, size <= is_shown.size
+  decreases size
+  claim (result.last() is some(:gap)) == (size > 0 and not is_shown[size - 1])
+  claim every at in 1..result.size { not (result[at - 1] is :gap and result[at] is :gap) }
+  claim every at in 0..size {
+    if is_shown[at] {
+      any piece in result { piece is :part(part) and identical(part, name[at]) }
+    }
+  }
+
+  if size == 0 { return [] }
+  before = abbreviation(name, is_shown, size - 1)
+  if is_shown[size - 1] { return before + [:part(name[size - 1])] }
+  if before.last() is some(:gap) { before } else { before + [:gap] }
 }
