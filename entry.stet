@@ -29,3 +29,12 @@ internal fn Entry.reveal_part(edit self, at: Size) {
   @is_shown[at] = true
   @label = abbreviate(@name, @is_shown)
 }
+
+// A label that hides nothing can't be any other name's, which is why refinement always succeeds.
+pub proof fn whole_label_is_unique<Part: Owned + Key + Copy>(
+  whole: Entry<Part>,
+  other: Entry<Part>,
+) {
+  require not whole.is_shown.has(false)
+  claim if whole.label == other.label { whole.name == other.name }
+}

@@ -43,6 +43,12 @@ pub spec fn abbreviation<Part: Owned + Copy>(
     }
   }
 
+  claim result.any(piece => piece is :gap) == any at in 0..size { not is_shown[at] }
+  claim if every at in 0..size { is_shown[at] } {
+    result.size == size
+      and every at in 0..size { result[at] is :part(part) and identical(part, name[at]) }
+  }
+
   if size == 0 { return [] }
   before = abbreviation(name, is_shown, size - 1)
   if is_shown[size - 1] { return before + [:part(name[size - 1])] }

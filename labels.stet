@@ -26,6 +26,11 @@ pub type Labels<Part: Owned + Key + Copy + Ordered> {
   pub readonly entries: List<Entry<Part>>,
   owners: Map<Label<Part>, Size>,
 }
+  claim every j in 0..@entries.size {
+    every i in 0..j { @entries[i].name < @entries[j].name }
+  }
+  claim refinement.owners_are_right(@entries, @owners)
+  claim every index in 0..@entries.size { refinement.is_settled(@entries, @owners, index) }
 
 // Finds a label for each name. A name that's given twice counts once. `is_required(name, at)` says
 // whether the part at that position must always show, and `from` is the end that's tried first.
@@ -34,23 +39,75 @@ pub fn Labels.new(
   is_required: fn([Part], Int) -> Bool,
   from: End = :last,
 ) -> Labels<Part> {
-  var distinct = names.sorted()
-  distinct.dedup()
+  claim every name in names { result.entries.any(entry => entry.name == name) }
+  claim every entry in result.entries { names.has(entry.name) }
+  claim every entry in result.entries {
+    every at in 0..entry.name.size {
+      if is_required(entry.name, at) { entry.is_shown[at] }
+    }
+  }
 
   var entries = List<Entry<Part>>()
-  for name in take distinct { entries.push(Entry.new(name, is_required)) }
+  distinct = sorted_distinct(names)
+  spec all = distinct
+  for done, name in take distinct {
+    invariant entries.size == done and every index in 0..done { entries[index].name == all[index] }
+    invariant every entry in entries {
+      every at in 0..entry.name.size {
+        if is_required(entry.name, at) { entry.is_shown[at] }
+      }
+    }
+
+    entries.push(Entry.new(name, is_required))
+  }
+
   owners = refinement.refine(edit entries, from)
   Labels { entries, owners }
 }
 
+fn sorted_distinct<Part: Owned + Copy + Ordered>(names: [List<Part>]) -> List<List<Part>> {
+  claim every j in 0..result.size {
+    every i in 0..j { result[i] < result[j] }
+  }
+
+  claim (every name in names { result.has(name) }) and every name in result { names.has(name) }
+
+  var distinct = names.sorted()
+  prove every j in 0..distinct.size {
+    every i in 0..j { not (distinct[j] < distinct[i]) }
+  }
+
+  distinct.dedup()
+  prove every j in 0..distinct.size {
+    every i in 0..j { not (distinct[j] < distinct[i]) }
+  }
+
+  prove every j in 1..distinct.size { distinct[j - 1] < distinct[j] }
+  distinct
+}
+
 // Returns none if the name isn't in the set.
 pub fn Labels.label_of(self, name: [Part]) -> read Label<Part>? {
+  claim every entry in @entries {
+    if entry.name == name { result == entry.label }
+  }
+
+  claim if result is not none { @entries.any(entry => entry.name == name) }
+
   entry = try @entries.get(@entries.partition_point(entry => entry.name[..] < name))
   if entry.name == name { entry.label } else { none }
 }
 
 // Returns the name that has exactly this label, or none if no name in the set does.
-pub fn Labels.resolve(self, label: Label<Part>) -> [Part]? { @entries[try @owners.get(label)].name }
+pub fn Labels.resolve(self, label: Label<Part>) -> [Part]? {
+  claim every entry in @entries {
+    if entry.label == label { result == entry.name[..] }
+  }
+
+  claim if result is not none { @entries.any(entry => entry.label == label) }
+
+  @entries[try @owners.get(label)].name
+}
 
 // Does the whole job for names that are text. It splits each one at the style's separator, and
 // returns the printed labels in the order of `names`.

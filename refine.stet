@@ -5,7 +5,7 @@
 
 must only panic explicitly
 
-import ./entry { Entry }
+import ./entry { Entry, whole_label_is_unique }
 import ./label { Label }
 
 // The end of a name whose parts are revealed first, and at which names are lined up to compare
@@ -26,18 +26,65 @@ fn End.position(self, depth: Size, size: Size) -> Size {
 type Group { first: Size, is_alone: Bool = true, is_shared: List<Bool> = [] }
 
 // Reveals parts until the entries' labels all differ, and returns the index of each label's entry.
-// The names have to be distinct.
 pub fn refine<Part: Owned + Key + Copy>(
   edit entries: [Entry<Part>],
   from: End,
 ) -> Map<Label<Part>, Size> {
+  proved require are_distinct(entries)
+  claim never panics
+  claim terminates
+  claim only_revealed(old entries, entries)
+  claim owners_are_right(entries, result)
+  claim every index in 0..entries.size { is_settled(entries, result, index) }
+
   var owners = Map<Label<Part>, Size>()
   var unsettled: List<Size> = List.filled_by(entries.size, index => index)
+  spec var rounds_left = 1 << 57
   while not unsettled.is_empty() {
+    invariant only_revealed(old entries, entries) and owners_are_right(entries, owners)
+    invariant is_ascending(unsettled) and every index in unsettled { index < entries.size }
+    invariant every index in 0..entries.size {
+      unsettled.has(index) or is_settled(entries, owners, index)
+    }
+
+    invariant every _, index in owners { not unsettled.has(index) }
+    invariant every index in unsettled { entries[index].is_shown.count_of(false) < rounds_left }
+    invariant rounds_left >= 0
+    decreases rounds_left
+
     // The groups are made afresh, since names from two of them can come to look alike.
     groups = group_by_label(entries, unsettled, from)
     var remaining = List<Size>()
-    for index in unsettled {
+    for done, index in unsettled {
+      invariant only_revealed(old entries, entries) and owners_are_right(entries, owners)
+      invariant is_ascending(remaining) and every other in remaining { other < entries.size }
+      invariant every other in remaining {
+        every k in done..unsettled.size { other < unsettled[k] }
+      }
+
+      invariant every other in 0..entries.size {
+        remaining.has(other) or unsettled[done..].has(other) or is_settled(entries, owners, other)
+      }
+
+      invariant every _, other in owners {
+        not remaining.has(other) and not unsettled[done..].has(other)
+      }
+
+      invariant every k in done..unsettled.size { groups.has(entries[unsettled[k]].label) }
+      invariant every k in done..unsettled.size {
+        entries[unsettled[k]].is_shown.count_of(false) < rounds_left
+      }
+
+      invariant every other in remaining {
+        entries[other].is_shown.count_of(false) < rounds_left - 1
+      }
+
+      prove if not entries[index].is_shown.has(false) { not owners.has(entries[index].label) } by {
+        if owners.get(entries[index].label) is some(owner) {
+          whole_label_is_unique(entries[index], entries[owner])
+        }
+      }
+
       edit entry = entries[index]
       group = groups.get(entry.label) else panic("every unsettled name is in a group")
       stands_alone = group.is_alone and entry.is_shown.has(true) and not owners.has(entry.label)
@@ -50,6 +97,7 @@ pub fn refine<Part: Owned + Key + Copy>(
     }
 
     unsettled = remaining
+    spec rounds_left -= 1
   }
 
   owners
@@ -60,11 +108,18 @@ fn group_by_label<Part: Owned + Key + Copy>(
   indexes: [Size],
   from: End,
 ) -> Map<Label<Part>, Group> {
+  proved require every index in indexes { index < entries.size }
+  claim every index in indexes { result.has(entries[index].label) }
+
   var groups = Map<Label<Part>, Group>()
-  for index in indexes {
-    entry = entries[index]
+  for done, index in indexes {
+    invariant every _, group in groups { group.first < entries.size }
+    invariant every k in 0..done { groups.has(entries[indexes[k]].label) }
+
+    entry = entries.get(index) else panic("each index is an entry's")
     if edit groups.get(entry.label) is some(group) {
-      group.join(entries[group.first].name, entry.name, from)
+      first = entries.get(group.first) else panic("a group starts with an entry")
+      group.join(first.name, entry.name, from)
     } else {
       groups[entry.label] = Group { first: index }
     }
@@ -88,8 +143,17 @@ fn Group.join<Part: Equal>(edit self, first: [Part], name: [Part], from: End) {
 // is hidden. If all that's hidden is shared, as when a name is the tail of the others, it's the
 // farthest one, which shows where the name runs out.
 fn next_to_reveal(is_shown: [Bool], is_shared: [Bool], from: End) -> Size? {
+  claim (result is none) == not is_shown.has(false)
+  claim if result is some(at) { at < is_shown.size and not is_shown[at] }
+
   var farthest: Size? = none
   for depth in 0..is_shown.size {
+    invariant if farthest is none {
+      every at in 0..is_shown.size {
+        is_shown[at] or (if from is :first { at } else { is_shown.size - 1 - at }) >= depth
+      }
+    }
+
     at = from.position(depth, is_shown.size)
     if is_shown[at] { continue }
     if depth >= is_shared.size or not is_shared[depth] { return at }
@@ -97,4 +161,45 @@ fn next_to_reveal(is_shown: [Bool], is_shared: [Bool], from: End) -> Size? {
   }
 
   farthest
+}
+
+// The claims above are written in terms of these definitions.
+
+pub spec fn are_distinct<Part: Owned + Key + Copy>(entries: [Entry<Part>]) -> Bool {
+  every j in 0..entries.size {
+    every i in 0..j { entries[i].name != entries[j].name }
+  }
+}
+
+// The names are the same, and all that was shown still is.
+pub spec fn only_revealed<Part: Owned + Key + Copy>(
+  before: [Entry<Part>],
+  after: [Entry<Part>],
+) -> Bool {
+  after.size == before.size and every index in 0..before.size {
+    after[index].name == before[index].name and every at in 0..before[index].name.size {
+      if before[index].is_shown[at] { after[index].is_shown[at] }
+    }
+  }
+}
+
+pub spec fn owners_are_right<Part: Owned + Key + Copy>(
+  entries: [Entry<Part>],
+  owners: Map<Label<Part>, Size>,
+) -> Bool {
+  every label, index in owners { index < entries.size and entries[index].label == label }
+}
+
+pub spec fn is_settled<Part: Owned + Key + Copy>(
+  entries: [Entry<Part>],
+  owners: Map<Label<Part>, Size>,
+  index: Int,
+) -> Bool {
+  0 <= index < entries.size and owners.get(entries[index].label) is some(owner) and owner == index
+}
+
+spec fn is_ascending(indexes: [Size]) -> Bool {
+  every j in 0..indexes.size {
+    every i in 0..j { indexes[i] < indexes[j] }
+  }
 }
