@@ -47,8 +47,20 @@ pub fn Labels.new(
     }
   }
 
+  // The work sees only the sorted set, so the caller's order can't affect it.
+  label_distinct(sorted_distinct(names), is_required, from)
+}
+
+fn label_distinct<Part: Owned + Key + Copy + Ordered>(
+  take distinct: List<List<Part>>,
+  is_required: fn([Part], Int) -> Bool,
+  from: End,
+) -> Labels<Part> {
+  proved require every j in 0..distinct.size {
+    every i in 0..j { distinct[i] < distinct[j] }
+  }
+
   var entries = List<Entry<Part>>()
-  distinct = sorted_distinct(names)
   spec all = distinct
   for done, name in take distinct {
     invariant entries.size == done and every index in 0..done { entries[index].name == all[index] }
@@ -65,7 +77,7 @@ pub fn Labels.new(
   Labels { entries, owners }
 }
 
-fn sorted_distinct<Part: Owned + Copy + Ordered>(names: [List<Part>]) -> List<List<Part>> {
+internal fn sorted_distinct<Part: Owned + Copy + Ordered>(names: [List<Part>]) -> List<List<Part>> {
   claim every j in 0..result.size {
     every i in 0..j { result[i] < result[j] }
   }
