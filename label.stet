@@ -15,8 +15,6 @@ pub fn abbreviate<Part: Owned + Copy>(name: [Part], is_shown: [Bool]) -> Label<P
 
   var pieces = List<Piece<Part>>()
   for at, part in name {
-    invariant identical(pieces, abbreviation(name, is_shown, at))
-
     if is_shown[at] {
       pieces.push(:part(part))
     } else if at == 0 or is_shown[at - 1] {

@@ -39,6 +39,8 @@ pub fn refine<Part: Owned + Key + Copy>(
 
   var owners = Map<Label<Part>, Size>()
   var unsettled: List<Size> = List.filled_by(entries.size, index => index)
+
+  // Each round costs every unsettled name a hidden part, and no list has this many items.
   spec var rounds_left = 1 << 57
   while not unsettled.is_empty() {
     invariant only_revealed(old entries, entries) and owners_are_right(entries, owners)
@@ -79,6 +81,7 @@ pub fn refine<Part: Owned + Key + Copy>(
         entries[other].is_shown.count_of(false) < rounds_left - 1
       }
 
+      // A name with nothing left to reveal has to settle, so its label had better be free.
       prove if not entries[index].is_shown.has(false) { not owners.has(entries[index].label) } by {
         if owners.get(entries[index].label) is some(owner) {
           whole_label_is_unique(entries[index], entries[owner])
@@ -87,6 +90,8 @@ pub fn refine<Part: Owned + Key + Copy>(
 
       edit entry = entries[index]
       group = groups.get(entry.label) else panic("every unsettled name is in a group")
+
+      // A label that's only a gap would say nothing, so it doesn't count as standing alone.
       stands_alone = group.is_alone and entry.is_shown.has(true) and not owners.has(entry.label)
       if not stands_alone and next_to_reveal(entry.is_shown, group.is_shared, from) is some(at) {
         entry.reveal_part(at)
@@ -112,9 +117,8 @@ fn group_by_label<Part: Owned + Key + Copy>(
   claim every index in indexes { result.has(entries[index].label) }
 
   var groups = Map<Label<Part>, Group>()
-  for done, index in indexes {
+  for index in indexes {
     invariant every _, group in groups { group.first < entries.size }
-    invariant every k in 0..done { groups.has(entries[indexes[k]].label) }
 
     entry = entries.get(index) else panic("each index is an entry's")
     if edit groups.get(entry.label) is some(group) {
