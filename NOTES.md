@@ -12,3 +12,11 @@
 5. The order of my names, and any repeats among them, make no difference.
 6. A name stops revealing parts as soon as it stands alone.
 7. Two different labels never print the same, whatever is in their parts.
+
+## Other rules
+- A name may have no parts. Its label has no pieces and prints as nothing, so a label that's one empty part prints as `""`.
+- Splitting keeps empty parts and tidies nothing, so `/a`, `a`, `a/` and `./a` are four names.
+- A name that's alone in its group shares nothing. If its label is just a gap, or another name has already settled on it, it reveals its nearest hidden part.
+- A separator or a gap mark is refused if it's empty or has a double quote. So is a gap mark that contains the separator or runs into it, as `...` does with `.`.
+- A part is quoted if it equals the gap mark, starts with a quote, or contains or runs into the separator. Quotes inside it are then doubled. Nothing else is escaped, not even control characters.
+- Parsing accepts quotes that weren't needed, and refuses one that isn't closed just before a separator or the end.

@@ -1,3 +1,88 @@
 # labels
 
-Short, distinct labels for paths and other names that have several parts. SPEC.md describes it.
+Finds a short, distinct label for each of a set of paths or other names that have several parts. It hides what the names share, keeps the parts that you require, and resolves each label back to its name. Use it to title an editor's tabs, or to trim the names in a chart's legend.
+
+Add it to a Stet program with `stet add DIR you/labels`, where DIR is this folder.
+
+```stet
+import you/labels { Style, last_part }
+
+fn main() {
+  paths: List<Text> = ["shop/server/src/main.rs", "shop/client/src/main.rs", "shop/client/src/cart.rs"]
+  for title in labels.shorten(paths, Style("/"), last_part) { Console.print(title) }
+}
+```
+```text
+…/server/…/main.rs
+…/client/…/main.rs
+…/cart.rs
+```
+
+To resolve labels, or to use parts of your own type, keep a `Labels`. A part can be text, an integer, a tuple of those, or a record that says `is Ordered`.
+
+```stet
+import you/labels { Labels }
+
+data Step { kind: Text, id: Int }
+Step is Ordered
+
+fn main() {
+  site = Step { kind: "site", id: 1 }
+  disk = Step { kind: "disk", id: 0 }
+  names: List<List<Step>> = [
+    [site, Step { kind: "host", id: 7 }, disk],
+    [site, Step { kind: "host", id: 8 }, disk],
+  ]
+
+  found = Labels.new(names, (name, at) => name[at].kind == "disk")
+  label = found.label_of(names[0]) else panic("it's in the set")
+  words = label.pieces.map(piece => match piece {
+    :part(step) => "{step.kind} {step.id}"
+    :gap => "…"
+  })
+
+  Console.print(words.join(" > "))
+  Console.print("{found.resolve(label) == names[0][..]}")
+}
+```
+```text
+… > host 7 > disk 0
+true
+```
+
+demo/main.stet is a longer program to start from.
+
+| Call | What it does |
+|-|-|
+| `shorten(texts, style, is_required, from)` | Splits, labels and prints text names, and answers in the order given. |
+| `Labels.new(names, is_required, from)` | Labels a set of names. A repeated name counts once. |
+| `labels.label_of(name)` | Returns the name's label, or none if it isn't in the set. |
+| `labels.resolve(label)` | Returns the name that has exactly this label, or none. |
+| `labels.entries` | Has each `name` in ascending order, with its `label`, and `is_shown` for each part. |
+| `Style(separator, gap)` | Says how labels print. The gap is `…` unless you give one. It fails if the marks would be ambiguous. |
+| `style.format(label)`, `style.parse(text)` | Print a label, and read it back with text for its parts. |
+| `style.split(text)` | Cuts a whole name into its parts. |
+
+`is_required(name, at)` says whether the part at that position must show. `last_part`, `first_part` and `no_part` are ready to use. `from` is the end that's tried first, which is `:last` unless you pass `:first`.
+
+## How labels are chosen
+Each name starts with only its required parts, and a gap for each stretch of the others. Then, in rounds:
+1. A name whose label is unlike every other, and isn't just a gap, keeps it for good.
+2. The others are grouped by label and lined up at the chosen end. Each reveals its nearest hidden part that the group doesn't share. If there's none, as when it's the tail of another name, it reveals its farthest: `b/x/f` and `a/b/x/f` become `b/…/f` and `a/…/f`.
+
+So a label isn't always the shortest possible. It isn't a wildcard pattern either: its gaps may fit other names too, and `resolve` looks for the exact label. Adding a name can change other labels, so build a new `Labels` when the set changes, and don't keep the old labels.
+
+In print, a part goes in double quotes if it could be misread, as in `"…"/"a/b"`. Labels print differently so long as different parts do.
+
+A set of 200,000 paths takes under two seconds. At worst, a name takes time in proportion to the square of its number of parts.
+
+## What's proved
+For `Labels`, with any names, any choice of required parts and either end:
+- Labeling ends without a panic. Every name gets a label, and resolving it returns that name.
+- Different names never share a label.
+- A label is its name's shown parts in order, with one gap for each hidden stretch. Every required part is shown.
+- The order of the names, and repeats among them, make no difference.
+
+The proofs are checked for parts that are Text (proved.stet). Other part types run the same code.
+
+These are only tested: that labels are as short as the rounds above make them, and are never just a gap, by comparing with a slow model; that different labels print differently and read back; and `shorten`.
