@@ -1,0 +1,29 @@
+#!/bin/sh
+# Runs each example in README.md as a user would, in a new project that adds this package, and
+# compares what it prints with the block of text that follows it.
+set -eu
+
+package=$PWD
+project=$(mktemp -d)
+trap 'rm -rf "$project"' EXIT
+cd "$project"
+
+awk '
+  /^```stet$/ { file = "example" ++count ".txt"; next }
+  /^```text$/ { file = "expected" count ".txt"; next }
+  /^```/      { file = ""; next }
+  file        { print > file }
+' "$package/README.md"
+
+mkdir src
+cp "$package/package.stet" .
+echo 'fn main() {}' > src/main.stet
+stet add "$package" you/labels
+
+# If there are no examples, the pattern stays as it is and `cp` fails.
+for example in example*.txt; do
+  cp "$example" src/main.stet
+  stet run > printed.txt
+  diff -u "expected${example#example}" printed.txt
+  echo "${example%.txt} prints what README.md says"
+done
