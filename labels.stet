@@ -31,6 +31,7 @@ pub type Labels<Part: Owned + Key + Copy + Ordered> {
   }
   claim refinement.owners_are_right(@entries, @owners)
   claim every index in 0..@entries.size { refinement.is_settled(@entries, @owners, index) }
+  claim every entry in @entries { entry.label.pieces != [:gap] }
 
 // Finds a label for each name. A name that's given twice counts once. `is_required(name, at)` says
 // whether the part at that position must always show, and `from` is the end that's tried first.

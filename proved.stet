@@ -45,6 +45,13 @@ pub proof fn required_parts_survive(
   }
 }
 
+pub proof fn no_label_is_just_a_gap(names: [Name], required: Required, from: End, name: Name) {
+  require names.has(name)
+  claim if label_all(names, required, from) returns found {
+    found.label_of(name) is some(label) and label.pieces != [:gap]
+  }
+}
+
 pub proof fn order_and_repeats_are_ignored(a: [Name], b: [Name], required: Required, from: End) {
   require (every name in a { b.has(name) }), (every name in b { a.has(name) })
   claim identical(label_all(a, required, from), label_all(b, required, from))

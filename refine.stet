@@ -36,6 +36,7 @@ pub fn refine<Part: Owned + Key + Copy>(
   claim only_revealed(old entries, entries)
   claim owners_are_right(entries, result)
   claim every index in 0..entries.size { is_settled(entries, result, index) }
+  claim every label, _ in result { label.pieces != [:gap] }
 
   var owners = Map<Label<Part>, Size>()
   var unsettled: List<Size> = List.filled_by(entries.size, index => index)
