@@ -41,6 +41,7 @@ pub spec fn abbreviation<Part: Owned + Copy>(
     }
   }
 
+  claim (result is [:gap]) == (size > 0 and every at in 0..size { not is_shown[at] })
   claim result.any(piece => piece is :gap) == any at in 0..size { not is_shown[at] }
   claim if every at in 0..size { is_shown[at] } {
     result.size == size

@@ -10,6 +10,7 @@ must only panic explicitly
 import ./entry as entry_module
 import ./label as label_module
 import ./refine as refinement
+import ./rounds { Rounds, leads_to }
 import ./style as style_module
 
 pub type BadQuotes = style_module.BadQuotes
@@ -48,6 +49,13 @@ pub fn Labels.new(
     }
   }
 
+  // A name starts with just its required parts, and stops revealing as soon as it stands alone.
+  claim any past: Rounds<Part> {
+    leads_to(past.first, past.starts, result.entries) and every entry in past.first {
+      every at in 0..entry.name.size { entry.is_shown[at] == is_required(entry.name, at) }
+    }
+  }
+
   // The work sees only the sorted set, so the caller's order can't affect it.
   label_distinct(sorted_distinct(names), is_required, from)
 }
@@ -66,9 +74,7 @@ fn label_distinct<Part: Owned + Key + Copy + Ordered>(
   for done, name in take distinct {
     invariant entries.size == done and every index in 0..done { entries[index].name == all[index] }
     invariant every entry in entries {
-      every at in 0..entry.name.size {
-        if is_required(entry.name, at) { entry.is_shown[at] }
-      }
+      every at in 0..entry.name.size { entry.is_shown[at] == is_required(entry.name, at) }
     }
 
     entries.push(Entry.new(name, is_required))

@@ -7,6 +7,7 @@ must only panic explicitly
 
 import ./entry { Entry, whole_label_is_unique }
 import ./label { Label }
+import ./rounds { Rounds, has_stood_alone, leads_to, shows_one_more, stands_alone }
 
 // The end of a name whose parts are revealed first, and at which names are lined up to compare
 // them.
@@ -37,76 +38,123 @@ pub fn refine<Part: Owned + Key + Copy>(
   claim owners_are_right(entries, result)
   claim every index in 0..entries.size { is_settled(entries, result, index) }
   claim every label, _ in result { label.pieces != [:gap] }
+  claim any past: Rounds<Part> {
+    identical(past.first, old entries) and leads_to(past.first, past.starts, entries)
+  }
 
   var owners = Map<Label<Part>, Size>()
   var unsettled: List<Size> = List.filled_by(entries.size, index => index)
+  spec var past = Rounds<Part> { first: entries, starts: [] }
 
   // Each round costs every unsettled name a hidden part, and no list has this many items.
   spec var rounds_left = 1 << 57
   while not unsettled.is_empty() {
-    invariant only_revealed(old entries, entries) and owners_are_right(entries, owners)
-    invariant is_ascending(unsettled) and every index in unsettled { index < entries.size }
+    invariant only_revealed(old entries, entries) and is_between_rounds(entries, owners, unsettled)
+    invariant every index in unsettled { index < entries.size }
+    invariant identical(past.first, old entries) and leads_to(past.first, past.starts, entries)
     invariant every index in 0..entries.size {
-      unsettled.has(index) or is_settled(entries, owners, index)
+      unsettled.has(index) != has_stood_alone(past.starts, index)
     }
 
-    invariant every _, index in owners { not unsettled.has(index) }
     invariant every index in unsettled { entries[index].is_shown.count_of(false) < rounds_left }
     invariant rounds_left >= 0
     decreases rounds_left
 
-    // The groups are made afresh, since names from two of them can come to look alike.
-    groups = group_by_label(entries, unsettled, from)
-    var remaining = List<Size>()
-    for done, index in unsettled {
-      invariant only_revealed(old entries, entries) and owners_are_right(entries, owners)
-      invariant is_ascending(remaining) and every other in remaining { other < entries.size }
-      invariant every other in remaining {
-        every k in done..unsettled.size { other < unsettled[k] }
-      }
-
-      invariant every other in 0..entries.size {
-        remaining.has(other) or unsettled[done..].has(other) or is_settled(entries, owners, other)
-      }
-
-      invariant every _, other in owners {
-        not remaining.has(other) and not unsettled[done..].has(other)
-      }
-
-      invariant every k in done..unsettled.size { groups.has(entries[unsettled[k]].label) }
-      invariant every k in done..unsettled.size {
-        entries[unsettled[k]].is_shown.count_of(false) < rounds_left
-      }
-
-      invariant every other in remaining {
-        entries[other].is_shown.count_of(false) < rounds_left - 1
-      }
-
-      // A name with nothing left to reveal has to settle, so its label had better be free.
-      prove if not entries[index].is_shown.has(false) { not owners.has(entries[index].label) } by {
-        if owners.get(entries[index].label) is some(owner) {
-          whole_label_is_unique(entries[index], entries[owner])
-        }
-      }
-
-      edit entry = entries[index]
-      group = groups.get(entry.label) else panic("every unsettled name is in a group")
-
-      // A label that's only a gap would say nothing, so it doesn't count as standing alone.
-      stands_alone = group.is_alone and entry.is_shown.has(true) and not owners.has(entry.label)
-      if not stands_alone and next_to_reveal(entry.is_shown, group.is_shared, from) is some(at) {
-        entry.reveal_part(at)
-        remaining.push(index)
-      } else {
-        owners[entry.label] = index
-      }
-    }
-
-    unsettled = remaining
+    spec past = Rounds<Part> { ..past, starts: past.starts + [entries] }
+    unsettled = run_round(edit entries, edit owners, unsettled, from)
     spec rounds_left -= 1
   }
 
   owners
+}
+
+// Settles each unsettled name that stands alone. The others each reveal a part, and are returned.
+fn run_round<Part: Owned + Key + Copy>(
+  edit entries: [Entry<Part>],
+  edit owners: Map<Label<Part>, Size>,
+  unsettled: [Size],
+  from: End,
+) -> List<Size> {
+  require every index in unsettled { index < entries.size }
+  proved require are_distinct(entries), is_between_rounds(entries, owners, unsettled)
+  claim never panics
+  claim only_revealed(old entries, entries) and is_between_rounds(entries, owners, result)
+  claim every index in 0..entries.size {
+    result.has(index) == (unsettled.has(index) and not stands_alone(old entries, index))
+  }
+
+  claim every index in 0..entries.size {
+    if result.has(index) {
+      shows_one_more((old entries)[index], entries[index])
+    } else {
+      identical(entries[index], (old entries)[index])
+    }
+  }
+
+  // The groups are made afresh, since names from two of them can come to look alike.
+  groups = group_by_label(entries, unsettled, from)
+  var remaining = List<Size>()
+  for done, index in unsettled {
+    invariant only_revealed(old entries, entries) and owners_are_right(entries, owners)
+    invariant is_ascending(remaining) and every other in remaining { other < entries.size }
+    invariant every other in remaining {
+      every k in done..unsettled.size { other < unsettled[k] }
+    }
+
+    invariant every other in 0..entries.size {
+      remaining.has(other) or unsettled[done..].has(other) or is_settled(entries, owners, other)
+    }
+
+    invariant every _, other in owners {
+      not remaining.has(other) and not unsettled[done..].has(other)
+    }
+
+    invariant every label, _ in owners { label.pieces != [:gap] }
+    invariant every other in 0..entries.size {
+      remaining.has(other)
+        == (unsettled[..done].has(other) and not stands_alone(old entries, other))
+    }
+
+    invariant every other in 0..entries.size {
+      if remaining.has(other) {
+        shows_one_more((old entries)[other], entries[other])
+      } else {
+        identical(entries[other], (old entries)[other])
+      }
+    }
+
+    prove identical(entries[index], (old entries)[index])
+
+    // A name with nothing left to reveal has to settle, so it had better stand alone.
+    prove if not entries[index].is_shown.has(false) { stands_alone(old entries, index) } by {
+      prove every other in 0..entries.size {
+        other == index or (old entries)[other].label != entries[index].label
+      } by {
+        whole_label_is_unique(entries[index], (old entries)[other])
+      }
+    }
+
+    prove if stands_alone(old entries, index) { not owners.has(entries[index].label) }
+    prove stands_alone(old entries, index)
+      == (groups.get(entries[index].label) is some(found)
+        and found.is_alone
+        and entries[index].label.pieces != [:gap]
+        and not owners.has(entries[index].label))
+
+    edit entry = entries[index]
+    group = groups.get(entry.label) else panic("every unsettled name is in a group")
+
+    // A label that's only a gap would say nothing, so it doesn't count as standing alone.
+    can_settle = group.is_alone and entry.is_shown.has(true) and not owners.has(entry.label)
+    if not can_settle and next_to_reveal(entry.is_shown, group.is_shared, from) is some(at) {
+      entry.reveal_part(at)
+      remaining.push(index)
+    } else {
+      owners[entry.label] = index
+    }
+  }
+
+  remaining
 }
 
 fn group_by_label<Part: Owned + Key + Copy>(
@@ -114,12 +162,26 @@ fn group_by_label<Part: Owned + Key + Copy>(
   indexes: [Size],
   from: End,
 ) -> Map<Label<Part>, Group> {
-  proved require every index in indexes { index < entries.size }
-  claim every index in indexes { result.has(entries[index].label) }
+  proved require is_ascending(indexes), every index in indexes { index < entries.size }
+  claim every index in indexes {
+    result.get(entries[index].label) is some(group)
+      and group.is_alone == every other in indexes {
+        other == index or entries[other].label != entries[index].label
+      }
+  }
 
   var groups = Map<Label<Part>, Group>()
-  for index in indexes {
-    invariant every _, group in groups { group.first < entries.size }
+  for done, index in indexes {
+    invariant every label, group in groups {
+      group.first < entries.size
+        and indexes[..done].has(group.first)
+        and entries[group.first].label == label
+        and group.is_alone == every other in indexes[..done] {
+          other == group.first or entries[other].label != label
+        }
+    }
+
+    invariant every other in indexes[..done] { groups.has(entries[other].label) }
 
     entry = entries.get(index) else panic("each index is an entry's")
     if edit groups.get(entry.label) is some(group) {
@@ -201,6 +263,22 @@ pub spec fn is_settled<Part: Owned + Key + Copy>(
   index: Int,
 ) -> Bool {
   0 <= index < entries.size and owners.get(entries[index].label) is some(owner) and owner == index
+}
+
+// Every name is either settled, on a label that isn't just a gap, or else is listed once in
+// `unsettled`.
+spec fn is_between_rounds<Part: Owned + Key + Copy>(
+  entries: [Entry<Part>],
+  owners: Map<Label<Part>, Size>,
+  unsettled: [Size],
+) -> Bool {
+  owners_are_right(entries, owners)
+    and is_ascending(unsettled)
+    and (every index in unsettled { index < entries.size })
+    and (every index in 0..entries.size {
+      unsettled.has(index) or is_settled(entries, owners, index)
+    })
+    and every label, index in owners { not unsettled.has(index) and label.pieces != [:gap] }
 }
 
 spec fn is_ascending(indexes: [Size]) -> Bool {
