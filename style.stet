@@ -35,6 +35,9 @@ BadQuotes is Shown {
 }
 
 pub fn Style.new(separator: Str, gap: Str = "…") -> Style fails BadStyle {
+  claim never panics
+  claim terminates
+
   if separator.is_empty() or gap.is_empty() { fail :empty_mark }
   if separator.contains(quote) or gap.contains(quote) { fail :quote_in_mark }
   if would_be_cut(gap, separator) { fail :separator_in_gap }
@@ -43,6 +46,9 @@ pub fn Style.new(separator: Str, gap: Str = "…") -> Style fails BadStyle {
 
 // Cuts a whole name into its parts. Empty parts are kept, and quotes mean nothing here.
 pub fn Style.split(self, name: Str) -> List<Text> {
+  claim never panics
+  claim terminates
+
   name.split_text(@separator).map(part => copy part)
 }
 
@@ -72,6 +78,9 @@ fn would_be_cut(field: Str, separator: Str) -> Bool {
 
 // Undoes `format`, for a label whose parts are text.
 pub fn Style.parse(self, text: Str) -> Label<Text> fails BadQuotes {
+  claim never panics
+  claim terminates
+
   var pieces = List<Piece<Text>>()
   var rest = text
   while not text.is_empty() {
