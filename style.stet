@@ -3,6 +3,8 @@
 
 must only panic explicitly
 
+part printing
+
 import ./label { Label, Piece }
 
 const quote = "\""
@@ -11,6 +13,7 @@ const doubled_quote = "\"\""
 // What goes between a label's pieces, and what stands for a gap.
 pub type Style { pub readonly separator: Text, pub readonly gap: Text }
   where not separator.is_empty()
+  claim are_good_marks(@separator, @gap)
 
 // Each of these would let two labels print the same.
 pub type BadStyle = empty_mark | quote_in_mark | separator_in_gap
@@ -37,6 +40,8 @@ BadQuotes is Shown {
 pub fn Style.new(separator: Str, gap: Str = "…") -> Style fails BadStyle {
   claim never panics
   claim terminates
+  claim succeeds == are_good_marks(separator, gap)
+  claim if succeeds { result.separator == separator and result.gap == gap }
 
   if separator.is_empty() or gap.is_empty() { fail :empty_mark }
   if separator.contains(quote) or gap.contains(quote) { fail :quote_in_mark }
@@ -54,6 +59,8 @@ pub fn Style.split(self, name: Str) -> List<Text> {
 
 // Different labels give different texts, provided that different parts do.
 pub fn Style.format<Part: Owned + Shown>(self, label: Label<Part>) -> Text {
+  claim result == printed(self, tokens(label))
+
   fields = label.pieces.map(piece => match piece {
     :part(part) => @format_part("{part}")
     :gap => @gap
@@ -64,6 +71,8 @@ pub fn Style.format<Part: Owned + Shown>(self, label: Label<Part>) -> Text {
 }
 
 fn Style.format_part(self, take part: Text) -> Text {
+  claim result == field_of(self, :word(old part.bytes))
+
   is_ambiguous = part == @gap or part.starts_with(quote) or would_be_cut(part, @separator)
   if is_ambiguous { quoted(part) } else { part }
 }
@@ -73,6 +82,9 @@ fn quoted(part: Str) -> Text { "{quote}{part.replace(quote, doubled_quote)}{quot
 // Whether a reader would find a separator before the one that follows this field. It isn't enough
 // to look inside the field, since "a:" runs into "::".
 fn would_be_cut(field: Str, separator: Str) -> Bool {
+  claim result != ends_at_separator(field, separator)
+
+  prove appears_at(field + separator, separator, field.size)
   (field + separator).find_bytes(separator) != field.size
 }
 
