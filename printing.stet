@@ -43,3 +43,47 @@ pub spec fn printed(style: Style, all: [Token]) -> [u8] {
     fields.join(style.separator)
   }
 }
+
+// Reads what follows an opening quote, and returns the word and what follows its closing quote.
+pub spec fn read_quoted(text: [u8]) -> ([u8], [u8]) fails BadQuotes {
+  decreases text.size
+  claim if succeeds { result.1.size < text.size }
+
+  at = text.find_bytes(['"']) else fail BadQuotes {}
+  after = text[at + 1..]
+  if not after.starts_with(['"']) { return (text[..at], after) }
+  (word, rest) = read_quoted(after[1..])
+  (text[..at] + ['"'] + word, rest)
+}
+
+// Returns the first token, and what follows the separator after it, if there is one.
+pub spec fn read_token(style: Style, text: [u8]) -> (Token, [u8]?) fails BadQuotes {
+  claim if succeeds and result.1 is some(rest) { rest.size < text.size }
+
+  if text.starts_with(['"']) {
+    (word, after) = read_quoted(text[1..])
+    if after.size == 0 { return (:word(word), none) }
+    if not after.starts_with(style.separator) { fail BadQuotes {} }
+    return (:word(word), after[style.separator.size..])
+  }
+
+  at = text.find_bytes(style.separator) else return (plain_token(style, text), none)
+  (plain_token(style, text[..at]), text[at + style.separator.size..])
+}
+
+pub spec fn plain_token(style: Style, field: [u8]) -> Token {
+  if field == style.gap.bytes { :gap } else { :word(field) }
+}
+
+// Reads one or more tokens.
+pub spec fn read_tokens(style: Style, text: [u8]) -> [Token] fails BadQuotes {
+  decreases text.size
+
+  (token, after) = read_token(style, text)
+  rest = after else return [token]
+  [token] + read_tokens(style, rest)
+}
+
+pub spec fn read_label(style: Style, text: [u8]) -> [Token] fails BadQuotes {
+  if text.size == 0 { [] } else { read_tokens(style, text) }
+}

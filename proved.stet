@@ -3,6 +3,7 @@
 import ./label { abbreviation }
 import ./labels { End, Entry, Label, Labels, Piece, sorted_distinct }
 import ./rounds { Rounds, leads_to, stands_alone }
+import ./style { Style, printed_reads_back, tokens, tokens_decide_label }
 
 pub type Name = List<Text>
 
@@ -93,6 +94,15 @@ pub proof fn order_and_repeats_are_ignored(a: [Name], b: [Name], required: Requi
   claim identical(label_all(a, required, from), label_all(b, required, from))
 
   same_members_sorted(sorted_distinct(a), sorted_distinct(b), (x, y) => x < y)
+}
+
+pub proof fn different_labels_print_differently(style: Style, a: Label<Text>, b: Label<Text>) {
+  require a != b
+  claim style.format(a) != style.format(b)
+
+  printed_reads_back(style, tokens(a))
+  printed_reads_back(style, tokens(b))
+  tokens_decide_label(a, b)
 }
 
 // The rules above are written and proved with these.

@@ -3,7 +3,7 @@
 
 must only panic explicitly
 
-part printing
+part printing, proofs/style
 
 import ./label { Label, Piece }
 
