@@ -6,10 +6,11 @@ part of style
 pub spec type Token = word(List<u8>) | gap
 
 pub spec fn tokens<Part: Owned + Shown>(label: Label<Part>) -> [Token] {
-  label.pieces.map(piece => match piece {
-    :part(part) => Token.word("{part}".bytes)
-    :gap => Token.gap
-  })
+  label.pieces.map(piece => token_of(piece))
+}
+
+pub spec fn token_of<Part: Owned + Shown>(piece: Piece<Part>) -> Token {
+  if piece is :part(part) { :word("{part}".bytes) } else { :gap }
 }
 
 // The first separator that a reader finds is the one after the field.

@@ -105,6 +105,17 @@ pub proof fn different_labels_print_differently(style: Style, a: Label<Text>, b:
   tokens_decide_label(a, b)
 }
 
+pub proof fn printed_labels_read_back(style: Style, label: Label<Text>) {
+  claim style.parse(style.format(label)) == label
+
+  printed_reads_back(style, tokens(label))
+  prove every other: Label<Text> {
+    if tokens(other) == tokens(label) { other == label }
+  } by {
+    tokens_decide_label(other, label)
+  }
+}
+
 // The rules above are written and proved with these.
 
 // The label that a name would have if only its required parts showed.

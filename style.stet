@@ -92,10 +92,18 @@ fn would_be_cut(field: Str, separator: Str) -> Bool {
 pub fn Style.parse(self, text: Str) -> Label<Text> fails BadQuotes {
   claim never panics
   claim terminates
+  claim if succeeds { tokens(result) == read_label(self, text) }
+  claim if read_label(self, text) succeeds { succeeds }
 
   var pieces = List<Piece<Text>>()
   var rest = text
   while not text.is_empty() {
+    spec whole = read_tokens(self, text)
+    spec left = read_tokens(self, rest)
+
+    invariant if left succeeds { whole == pieces.map(piece => token_of(piece)) + left }
+    invariant if whole succeeds { left succeeds }
+    invariant if text.is_empty() { pieces.is_empty() }
     decreases rest.size
 
     (piece, after) = @parse_piece(rest)
@@ -109,9 +117,19 @@ pub fn Style.parse(self, text: Str) -> Label<Text> fails BadQuotes {
 // Returns the first piece, and what follows the separator after it, if there is one.
 fn Style.parse_piece(self, text: Str) -> (Piece<Text>, Str?) fails BadQuotes {
   from text
+  claim if succeeds {
+    read_token(self, text) returns (token, after)
+      and token == token_of(result.0)
+      and after == result.1
+  }
 
+  claim if read_token(self, text) succeeds { succeeds }
+
+  proof text_is_searched_as_bytes(text, quote)
+  proof text_is_searched_as_bytes(text, @separator)
   if text.strip_prefix(quote) is some(inside) {
     (part, after) = unquote(inside)
+    proof text_is_searched_as_bytes(after, @separator)
     if after.is_empty() { return (:part(part), none) }
     return (:part(part), after.strip_prefix(@separator) else fail BadQuotes {})
   }
@@ -122,13 +140,26 @@ fn Style.parse_piece(self, text: Str) -> (Piece<Text>, Str?) fails BadQuotes {
 
 // Takes what follows an opening quote, and returns the part and what follows its closing quote.
 fn unquote(text: Str) -> (Text, Str) fails BadQuotes {
+  claim if succeeds {
+    read_quoted(text) returns (word, after) and word == result.0 and after == result.1
+  }
+
+  claim if read_quoted(text) succeeds { succeeds }
+
   var part = "", rest = text
   loop {
+    invariant if read_quoted(rest) returns (word, after) {
+      read_quoted(text) == (part.bytes + word, after)
+    }
+
+    invariant if read_quoted(text) succeeds { read_quoted(rest) succeeds }
     decreases rest.size
 
+    proof text_is_searched_as_bytes(rest, quote)
     (plain, after_quote) = rest.cut_text(quote)
     part.add(plain)
     after = after_quote else fail BadQuotes {}
+    proof text_is_searched_as_bytes(after, quote)
     rest = after.strip_prefix(quote) else return (part, after)
     part.add(quote)
   }

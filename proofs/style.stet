@@ -124,3 +124,18 @@ proof fn join_from_front(fields: [[u8]], separator: [u8]) {
     prove fields[1..][..fields.size - 2] == fields[..fields.size - 1][1..]
   }
 }
+
+// The methods of Str only match whole characters, but in valid text every match is one.
+proof fn text_is_searched_as_bytes(text: Str, mark: Str) {
+  require mark.size > 0
+  claim first_split_index(text, mark, 0) == (text.bytes.find_bytes(mark) else -1)
+  claim if text.starts_with(mark) { text.is_boundary(mark.size) }
+
+  prove every at in 0..=text.size {
+    appears_at(text, mark, at) == can_split_at(text, mark, at)
+  } by {
+    utf8_match(text, mark, at)
+  }
+
+  appears_at_starts_with(text, mark, 0)
+}
