@@ -11,7 +11,7 @@ import ./entry as entry_module
 import ./label as label_module
 import ./refine as refinement
 import ./rounds { Rounds, leads_to }
-import ./style as style_module
+import ./style as style_module { only_equal_labels_print_alike, printed, tokens }
 
 pub type BadQuotes = style_module.BadQuotes
 pub type BadStyle = style_module.BadStyle
@@ -136,8 +136,30 @@ pub fn shorten(
   is_required: fn([Text], Int) -> Bool,
   from: End = :last,
 ) -> List<Text> {
+  claim result.size == names.size
+
+  // Each answer is the label of the name that's in the same position.
+  claim if Labels.new(names.map(name => style.split(name)), is_required, from) returns labels {
+    every at, name in names {
+      labels.label_of(style.split(name)) is some(label) and result[at] == style.format(label)
+    }
+  }
+
+  // Two answers are the same only if their names are.
+  claim every j in 0..names.size {
+    every i in 0..j { (result[i] == result[j]) == (names[i] == names[j]) }
+  }
+
   split_names = names.map(name => style.split(name))
   labels = Labels.new(split_names, is_required, from)
+  prove every a in labels.entries {
+    every b in labels.entries {
+      if printed(style, tokens(a.label)) == printed(style, tokens(b.label)) { a.label == b.label }
+    }
+  } by {
+    only_equal_labels_print_alike(style, a.label, b.label)
+  }
+
   split_names.map(name => style.format(labels.label_of(name) else panic("every name has a label")))
 }
 

@@ -115,3 +115,42 @@ test "shorten gives two names the same text only if they're the same" (
     for j in 0..i { expect (texts[i] == texts[j]) == (names[i] == names[j]) }
   }
 }
+
+type Position = Int where 0 <= it <= 3
+
+// Random text seldom has a separator or a gap mark in it, so these names are built from them.
+table Mark  | text: Str {
+  letter    | "a"
+  separator | "::"
+  half      | ":"
+  gap       | "*"
+  quote     | "\""
+}
+
+test "each answer of shorten reads back as the label of the name in that position" (
+  spellings: List<List<Mark>>,
+  required: Set<Position>,
+  from: End,
+) {
+  style = Style("::", "*")
+  names: List<Text> = spellings.map(marks => marks.map(mark => mark.text).join(""))
+  texts = shorten(names, style, (_, at) => required.any(other => other == at), from)
+  expect texts.size == names.size
+
+  split_names = names.map(name => style.split(name))
+  labels = Labels.new(split_names, (_, at) => required.any(other => other == at), from)
+  for index, text in texts {
+    label = style.parse(text)
+    parts = labels.resolve(label) else panic("no name has this label")
+    expect parts.join("::") == names[index]
+    for at in required {
+      if parts.get(at) is some(part) { expect label.pieces.has(:part(part)) }
+    }
+  }
+}
+
+test "shorten passes on the required parts and the end that it's given" {
+  paths: List<Text> = ["r/a/x/f", "r/b/y/f"]
+  expect shorten(paths, Style("/"), first_part, :first) == ["r/a/…", "r/b/…"]
+  expect shorten(paths, Style("/"), first_part) == ["r/…/x/…", "r/…/y/…"]
+}

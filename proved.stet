@@ -1,9 +1,11 @@
 // The rules in NOTES.md, as a caller sees them. This file is only here for its proofs.
 
 import ./label { abbreviation }
-import ./labels { End, Entry, Label, Labels, Piece, sorted_distinct }
+import ./labels { End, Entry, Label, Labels, Piece, shorten, sorted_distinct }
 import ./rounds { Rounds, leads_to, stands_alone }
-import ./style { Style, printed_reads_back, tokens, tokens_decide_label }
+import ./style {
+  Style, only_equal_labels_print_alike, printed_reads_back, tokens, tokens_decide_label,
+}
 
 pub type Name = List<Text>
 
@@ -100,9 +102,7 @@ pub proof fn different_labels_print_differently(style: Style, a: Label<Text>, b:
   require a != b
   claim style.format(a) != style.format(b)
 
-  printed_reads_back(style, tokens(a))
-  printed_reads_back(style, tokens(b))
-  tokens_decide_label(a, b)
+  only_equal_labels_print_alike(style, a, b)
 }
 
 pub proof fn printed_labels_read_back(style: Style, label: Label<Text>) {
@@ -114,6 +114,14 @@ pub proof fn printed_labels_read_back(style: Style, label: Label<Text>) {
   } by {
     tokens_decide_label(other, label)
   }
+}
+
+// This has `shorten`'s own claims proved for any choice of required parts.
+pub fn shorten_all(names: [Text], style: Style, required: Required, from: End) -> List<Text> {
+  claim never panics
+  claim terminates
+
+  shorten(names, style, (name, at) => required.has((copy name, at)), from)
 }
 
 // The rules above are written and proved with these.

@@ -53,7 +53,10 @@ pub fn Style.new(separator: Str, gap: Str = "…") -> Style fails BadStyle {
 pub fn Style.split(self, name: Str) -> List<Text> {
   claim never panics
   claim terminates
+  claim result == name.text_parts(@separator)
+  claim result.join(@separator) == name
 
+  proof split_rejoins(name, @separator)
   name.split_text(@separator).map(part => copy part)
 }
 

@@ -17,6 +17,14 @@ pub proof fn printed_reads_back(style: Style, all: [Token]) {
   }
 }
 
+pub proof fn only_equal_labels_print_alike(style: Style, a: Label<Text>, b: Label<Text>) {
+  claim if printed(style, tokens(a)) == printed(style, tokens(b)) { a == b }
+
+  printed_reads_back(style, tokens(a))
+  printed_reads_back(style, tokens(b))
+  tokens_decide_label(a, b)
+}
+
 pub proof fn tokens_decide_label(a: Label<Text>, b: Label<Text>) {
   claim if tokens(a) == tokens(b) { a == b }
 
@@ -111,6 +119,20 @@ proof fn first_quote(before: [u8], after: [u8]) {
   claim (before + ['"'] + after).find_bytes(['"']) == before.size
 
   prove appears_at(before + ['"'] + after, ['"'], before.size)
+}
+
+pub proof fn split_rejoins(text: [u8], separator: [u8]) {
+  decreases text.size
+  claim text.text_parts(separator).join(separator) == text
+
+  at = first_split_index(text, separator, 0)
+  if separator.size > 0 and at >= 0 {
+    rest = text[at + separator.size..]
+    split_rejoins(rest, separator)
+    join_from_front(text.text_parts(separator), separator)
+    prove text.text_parts(separator)[1..] == rest.text_parts(separator)
+    prove text == text[..at] + separator + rest
+  }
 }
 
 // std defines `join` from the back, and a reader starts at the front.
