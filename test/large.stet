@@ -1,6 +1,6 @@
 // Labels large sets in a real build, checks that every label resolves, and prints how long it took.
 
-import labels { Labels, no_part }
+import labels { Labels, Style, last_part, no_part }
 import random
 
 data WrongLabel { set: Text }
@@ -16,6 +16,23 @@ fn check(set: Str, names: [List<Text>]) {
   }
 
   Console.print("{set}: {names.size} names in {elapsed}")
+}
+
+// Checks that the answers all differ, and that each reads back with its own name's last part.
+fn check_shortened(set: Str, names: [Text]) {
+  style = Style("/")
+  start = Clock.monotonic()
+  texts = labels.shorten(names, style, last_part)
+  elapsed = Clock.monotonic() - start
+
+  if Set.of(texts).size != Set.of(names).size { fail WrongLabel { set } }
+  for index, name in names {
+    label = style.parse(texts[index])
+    :part(last) = label.pieces[label.pieces.size - 1] else fail WrongLabel { set }
+    if style.split(name).last() != last { fail WrongLabel { set } }
+  }
+
+  Console.print("{set}: {names.size} names shortened in {elapsed}")
 }
 
 // Paths of 4 to 12 parts, in which many files have the same name.
@@ -36,4 +53,7 @@ fn main() {
   // These are the slowest kinds, since a name is told apart only once all of it shows.
   check("each the tail of the next", List.filled_by(300, repeated))
   check("two long tails", [repeated(2000), repeated(2001)])
+
+  check_shortened("a source tree", source_tree(200_000).map(parts => parts.join("/")))
+  check_shortened("a part of many quotes", ["a/" + "\"".repeat(1_000_000), "/".repeat(500_000)])
 }
