@@ -4,32 +4,34 @@ import ./label { abbreviation }
 import ./labels { End, Entry, Label, Labels, Piece, shorten, sorted_distinct }
 import ./rounds { Rounds, leads_to, stands_alone }
 import ./style {
-  Style, only_equal_labels_print_alike, printed_reads_back, tokens, tokens_decide_label,
+  Style, only_equal_labels_print_alike, printed_reads_back, token_of, tokens, tokens_decide_label,
 }
-
-pub type Name = List<Text>
 
 // A generic function is proved only for the functions that it's given. Any choice of required parts
 // can be written as a table of names and positions, so this one stands for them all.
-pub type Required = Set<(Name, Int)>
+pub type Required<Part: Owned + Key> = Set<(List<Part>, Int)>
 
-pub fn label_all(names: [Name], required: Required, from: End) -> Labels<Text> {
+pub fn label_all<Part: Owned + Key + Copy + Ordered>(
+  names: [List<Part>],
+  required: Required<Part>,
+  from: End,
+) -> Labels<Part> {
   claim never panics
   claim terminates
 
   // A name starts with just its required parts, and stops revealing as soon as it stands alone.
-  claim any past: Rounds<Text> {
+  claim any past: Rounds<Part> {
     starts_bare(past.first, required) and leads_to(past.first, past.starts, result.entries)
   }
 
   Labels.new(names, (name, at) => required.has((copy name, at)), from)
 }
 
-pub proof fn labels_resolve_to_their_names(
-  names: [Name],
-  required: Required,
+pub proof fn labels_resolve_to_their_names<Part: Owned + Key + Copy + Ordered>(
+  names: [List<Part>],
+  required: Required<Part>,
   from: End,
-  name: Name,
+  name: List<Part>,
 ) {
   require names.has(name)
   claim if label_all(names, required, from) returns found {
@@ -37,16 +39,22 @@ pub proof fn labels_resolve_to_their_names(
   }
 }
 
-pub proof fn labels_are_distinct(names: [Name], required: Required, from: End, a: Name, b: Name) {
+pub proof fn labels_are_distinct<Part: Owned + Key + Copy + Ordered>(
+  names: [List<Part>],
+  required: Required<Part>,
+  from: End,
+  a: List<Part>,
+  b: List<Part>,
+) {
   require names.has(a), names.has(b), a != b
   claim if label_all(names, required, from) returns found { found.label_of(a) != found.label_of(b) }
 }
 
-pub proof fn required_parts_survive(
-  names: [Name],
-  required: Required,
+pub proof fn required_parts_survive<Part: Owned + Key + Copy + Ordered>(
+  names: [List<Part>],
+  required: Required<Part>,
   from: End,
-  name: Name,
+  name: List<Part>,
   at: Size,
 ) {
   require names.has(name), at < name.size, required.has((name, at))
@@ -55,7 +63,12 @@ pub proof fn required_parts_survive(
   }
 }
 
-pub proof fn no_label_is_just_a_gap(names: [Name], required: Required, from: End, name: Name) {
+pub proof fn no_label_is_just_a_gap<Part: Owned + Key + Copy + Ordered>(
+  names: [List<Part>],
+  required: Required<Part>,
+  from: End,
+  name: List<Part>,
+) {
   require names.has(name)
   claim if label_all(names, required, from) returns found {
     found.label_of(name) is some(label) and label.pieces != [:gap]
@@ -63,11 +76,11 @@ pub proof fn no_label_is_just_a_gap(names: [Name], required: Required, from: End
 }
 
 // This follows from the rounds, but doesn't depend on how rounds.stet describes them.
-pub proof fn nothing_is_added_to_required_parts_that_suffice(
-  names: [Name],
-  required: Required,
+pub proof fn nothing_is_added_to_required_parts_that_suffice<Part: Owned + Key + Copy + Ordered>(
+  names: [List<Part>],
+  required: Required<Part>,
   from: End,
-  name: Name,
+  name: List<Part>,
 ) {
   require names.has(name), bare_label(name, required) != [:gap]
   require every other in names {
@@ -79,7 +92,7 @@ pub proof fn nothing_is_added_to_required_parts_that_suffice(
   }
 
   if label_all(names, required, from) returns found {
-    prove every past: Rounds<Text> {
+    prove every past: Rounds<Part> {
       if starts_bare(past.first, required) and leads_to(past.first, past.starts, found.entries) {
         every entry in found.entries {
           if entry.name == name { entry.label.pieces == bare_label(name, required) }
@@ -91,7 +104,12 @@ pub proof fn nothing_is_added_to_required_parts_that_suffice(
   }
 }
 
-pub proof fn order_and_repeats_are_ignored(a: [Name], b: [Name], required: Required, from: End) {
+pub proof fn order_and_repeats_are_ignored<Part: Owned + Key + Copy + Ordered>(
+  a: [List<Part>],
+  b: [List<Part>],
+  required: Required<Part>,
+  from: End,
+) {
   require (every name in a { b.has(name) }), (every name in b { a.has(name) })
   claim identical(label_all(a, required, from), label_all(b, required, from))
 
@@ -103,6 +121,27 @@ pub proof fn different_labels_print_differently(style: Style, a: Label<Text>, b:
   claim style.format(a) != style.format(b)
 
   only_equal_labels_print_alike(style, a, b)
+}
+
+pub proof fn labels_print_differently_if_parts_do<Part: Owned + Equal + Shown>(
+  style: Style,
+  a: Label<Part>,
+  b: Label<Part>,
+) {
+  spec parts_print_differently = every at in 0..min(a.pieces.size, b.pieces.size) {
+    if a.pieces[at] is :part(x) and b.pieces[at] is :part(y) and x != y { "{x}" != "{y}" }
+  }
+
+  claim if a != b and parts_print_differently { style.format(a) != style.format(b) }
+
+  printed_reads_back(style, tokens(a))
+  printed_reads_back(style, tokens(b))
+  if tokens(a) == tokens(b) and parts_print_differently {
+    prove every at in 0..a.pieces.size { a.pieces[at] == b.pieces[at] } by {
+      prove tokens(a)[at] == tokens(b)[at]
+      same_token_same_text(a.pieces[at], b.pieces[at])
+    }
+  }
 }
 
 pub proof fn printed_labels_read_back(style: Style, label: Label<Text>) {
@@ -117,31 +156,84 @@ pub proof fn printed_labels_read_back(style: Style, label: Label<Text>) {
 }
 
 // This has `shorten`'s own claims proved for any choice of required parts.
-pub fn shorten_all(names: [Text], style: Style, required: Required, from: End) -> List<Text> {
+pub fn shorten_all(names: [Text], style: Style, required: Required<Text>, from: End) -> List<Text> {
   claim never panics
   claim terminates
 
   shorten(names, style, (name, at) => required.has((copy name, at)), from)
 }
 
+// A generic function or rule is proved only for the types that it's used with, or else just for
+// Int. So this uses each of them with each kind of part that README.md offers.
+
+pub data Step { kind: Text, id: Int }
+Step is Ordered
+
+pub fn use_each_kind_of_part(
+  style: Style,
+  text: Text,
+  number: Int,
+  tuple: (Text, Int),
+  record: Step,
+) {
+  use_parts(style, [text], [])
+  use_parts(style, [number], [])
+  use_parts(style, [tuple], [])
+  use_parts(style, [record], [])
+}
+
+// A new rule has to be added here too.
+fn use_parts<Part: Owned + Key + Copy + Ordered + Shown>(
+  style: Style,
+  a: List<Part>,
+  b: List<Part>,
+) {
+  names: List<List<Part>> = [a, b]
+  required = Required<Part>.of([(a, 0)])
+  found = label_all(names, required, :last)
+  label = found.label_of(a) else return
+  other = found.label_of(b) else return
+  _ = found.resolve(label)
+  _ = style.format(label)
+
+  proof {
+    labels_resolve_to_their_names(names, required, :last, a)
+    if a != b { labels_are_distinct(names, required, :last, a, b) }
+    if a.size > 0 and required.has((a, 0)) { required_parts_survive(names, required, :last, a, 0) }
+    no_label_is_just_a_gap(names, required, :last, a)
+    if bare_label(a, required) != [:gap] {
+      nothing_is_added_to_required_parts_that_suffice([a], required, :last, a)
+    }
+
+    order_and_repeats_are_ignored(names, names, required, :last)
+    labels_print_differently_if_parts_do(style, label, other)
+  }
+}
+
 // The rules above are written and proved with these.
 
 // The label that a name would have if only its required parts showed.
-pub spec fn bare_label(name: Name, required: Required) -> [Piece<Text>] {
+pub spec fn bare_label<Part: Owned + Key + Copy + Ordered>(
+  name: List<Part>,
+  required: Required<Part>,
+) -> [Piece<Part>] {
   abbreviation(name, range_list(0, name.size).map(at => required.has((name, at))), name.size)
 }
 
-pub spec fn starts_bare(first: [Entry<Text>], required: Required) -> Bool {
+pub spec fn starts_bare<Part: Owned + Key + Copy + Ordered>(
+  first: [Entry<Part>],
+  required: Required<Part>,
+) -> Bool {
   every entry in first {
     every at in 0..entry.name.size { entry.is_shown[at] == required.has((entry.name, at)) }
   }
 }
 
-proof fn bare_label_is_kept(
-  past: Rounds<Text>,
-  found: Labels<Text>,
-  required: Required,
-  name: Name,
+proof fn bare_label_is_kept<Part: Owned + Key + Copy + Ordered>(
+  past: Rounds<Part>,
+  found: Labels<Part>,
+  required: Required<Part>,
+  name: List<Part>,
 ) {
   require starts_bare(past.first, required), leads_to(past.first, past.starts, found.entries)
   require bare_label(name, required) != [:gap]
@@ -169,4 +261,10 @@ proof fn bare_label_is_kept(
       other == index or past.first[other].label.pieces != bare_label(name, required)
     }
   }
+}
+
+proof fn same_token_same_text<Part: Owned + Equal + Shown>(a: Piece<Part>, b: Piece<Part>) {
+  require token_of(a) == token_of(b)
+  claim (a is :gap) == (b is :gap)
+  claim if a is :part(x) and b is :part(y) { "{x}" == "{y}" }
 }
