@@ -3,9 +3,7 @@
 import ./label { abbreviation }
 import ./labels { End, Entry, Label, Labels, Piece, shorten, sorted_distinct }
 import ./rounds { Rounds, leads_to, stands_alone }
-import ./style {
-  Style, only_equal_labels_print_alike, printed_reads_back, token_of, tokens, tokens_decide_label,
-}
+import ./style { Style, only_equal_labels_print_alike, printed_reads_back, tokens }
 
 // A generic function is proved only for the functions that it's given. Any choice of required parts
 // can be written as a table of names and positions, so this one stands for them all.
@@ -134,25 +132,15 @@ pub proof fn labels_print_differently_if_parts_do<Part: Owned + Equal + Shown>(
 
   claim if a != b and parts_print_differently { style.format(a) != style.format(b) }
 
+  // Equal texts would read back alike.
   printed_reads_back(style, tokens(a))
   printed_reads_back(style, tokens(b))
-  if tokens(a) == tokens(b) and parts_print_differently {
-    prove every at in 0..a.pieces.size { a.pieces[at] == b.pieces[at] } by {
-      prove tokens(a)[at] == tokens(b)[at]
-      same_token_same_text(a.pieces[at], b.pieces[at])
-    }
-  }
 }
 
 pub proof fn printed_labels_read_back(style: Style, label: Label<Text>) {
   claim style.parse(style.format(label)) == label
 
   printed_reads_back(style, tokens(label))
-  prove every other: Label<Text> {
-    if tokens(other) == tokens(label) { other == label }
-  } by {
-    tokens_decide_label(other, label)
-  }
 }
 
 // This has `shorten`'s own claims proved for any choice of required parts.
@@ -196,6 +184,7 @@ fn use_parts<Part: Owned + Key + Copy + Ordered + Shown>(
   _ = found.resolve(label)
   _ = style.format(label)
 
+  // Nothing here needs these, but without them the rules wouldn't be proved for this type.
   proof {
     labels_resolve_to_their_names(names, required, :last, a)
     if a != b { labels_are_distinct(names, required, :last, a, b) }
@@ -261,10 +250,4 @@ proof fn bare_label_is_kept<Part: Owned + Key + Copy + Ordered>(
       other == index or past.first[other].label.pieces != bare_label(name, required)
     }
   }
-}
-
-proof fn same_token_same_text<Part: Owned + Equal + Shown>(a: Piece<Part>, b: Piece<Part>) {
-  require token_of(a) == token_of(b)
-  claim (a is :gap) == (b is :gap)
-  claim if a is :part(x) and b is :part(y) { "{x}" == "{y}" }
 }

@@ -50,14 +50,12 @@ pub fn refine<Part: Owned + Key + Copy>(
   spec var rounds_left = 1 << 57
   while not unsettled.is_empty() {
     invariant only_revealed(old entries, entries) and is_between_rounds(entries, owners, unsettled)
-    invariant every index in unsettled { index < entries.size }
     invariant identical(past.first, old entries) and leads_to(past.first, past.starts, entries)
     invariant every index in 0..entries.size {
       unsettled.has(index) != has_stood_alone(past.starts, index)
     }
 
     invariant every index in unsettled { entries[index].is_shown.count_of(false) < rounds_left }
-    invariant rounds_left >= 0
     decreases rounds_left
 
     spec past = Rounds<Part> { ..past, starts: past.starts + [entries] }
@@ -96,7 +94,6 @@ fn run_round<Part: Owned + Key + Copy>(
   var remaining = List<Size>()
   for done, index in unsettled {
     invariant only_revealed(old entries, entries) and owners_are_right(entries, owners)
-    invariant is_ascending(remaining) and every other in remaining { other < entries.size }
     invariant every other in remaining {
       every k in done..unsettled.size { other < unsettled[k] }
     }

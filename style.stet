@@ -56,7 +56,6 @@ pub fn Style.split(self, name: Str) -> List<Text> {
   claim result == name.text_parts(@separator)
   claim result.join(@separator) == name
 
-  proof split_rejoins(name, @separator)
   name.split_text(@separator).map(part => copy part)
 }
 
@@ -106,7 +105,6 @@ pub fn Style.parse(self, text: Str) -> Label<Text> fails BadQuotes {
 
     invariant if left succeeds { whole == pieces.map(piece => token_of(piece)) + left }
     invariant if whole succeeds { left succeeds }
-    invariant if text.is_empty() { pieces.is_empty() }
     decreases rest.size
 
     (piece, after) = @parse_piece(rest)
@@ -128,8 +126,6 @@ fn Style.parse_piece(self, text: Str) -> (Piece<Text>, Str?) fails BadQuotes {
 
   claim if read_token(self, text) succeeds { succeeds }
 
-  proof text_is_searched_as_bytes(text, quote)
-  proof text_is_searched_as_bytes(text, @separator)
   if text.strip_prefix(quote) is some(inside) {
     (part, after) = unquote(inside)
     proof text_is_searched_as_bytes(after, @separator)
@@ -162,7 +158,6 @@ fn unquote(text: Str) -> (Text, Str) fails BadQuotes {
     (plain, after_quote) = rest.cut_text(quote)
     part.add(plain)
     after = after_quote else fail BadQuotes {}
-    proof text_is_searched_as_bytes(after, quote)
     rest = after.strip_prefix(quote) else return (part, after)
     part.add(quote)
   }
