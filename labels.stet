@@ -9,6 +9,7 @@ must only panic explicitly
 
 import ./entry as entry_module
 import ./label as label_module
+import ./proofs/order { names_are_ordered }
 import ./refine as refinement
 import ./rounds { Rounds, leads_to }
 import ./style as style_module { only_equal_labels_print_alike, printed, tokens }
@@ -91,6 +92,17 @@ internal fn sorted_distinct<Part: Owned + Copy + Ordered>(names: [List<Part>]) -
 
   claim (every name in names { result.has(name) }) and every name in result { names.has(name) }
 
+  // Sorting only works if the order is a valid one.
+  prove every a in names {
+    every b in names {
+      every c in names {
+        not (a < b and b < a) and if a < c { a < b or b < c }
+      }
+    }
+  } by {
+    names_are_ordered(a, b, c)
+  }
+
   var distinct = names.sorted()
   prove every j in 0..distinct.size {
     every i in 0..j { not (distinct[j] < distinct[i]) }
@@ -101,7 +113,16 @@ internal fn sorted_distinct<Part: Owned + Copy + Ordered>(names: [List<Part>]) -
     every i in 0..j { not (distinct[j] < distinct[i]) }
   }
 
-  prove every j in 1..distinct.size { distinct[j - 1] < distinct[j] }
+  // Neighbors differ now, so no name can come back later.
+  prove every j in 0..distinct.size {
+    every i in 0..j { distinct[i] < distinct[j] }
+  } by {
+    names_are_ordered(distinct[j - 1], distinct[j], distinct[j])
+    names_are_ordered(distinct[i], distinct[j], distinct[j])
+    prove distinct[j - 1] != distinct[j]
+    prove i == j - 1 or not (distinct[j - 1] < distinct[i])
+  }
+
   distinct
 }
 

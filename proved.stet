@@ -157,17 +157,23 @@ pub fn shorten_all(names: [Text], style: Style, required: Required<Text>, from: 
 pub data Step { kind: Text, id: Int }
 Step is Ordered
 
+// A user's release proves the package again for their own type, and it's harder for one like this.
+pub data Nested { rank: u8, tags: List<Text>, is_open: Bool, step: Step, cells: List<List<Int>> }
+Nested is Ordered
+
 pub fn use_each_kind_of_part(
   style: Style,
   text: Text,
   number: Int,
   tuple: (Text, Int),
   record: Step,
+  nested: Nested,
 ) {
   use_parts(style, [text], [])
   use_parts(style, [number], [])
   use_parts(style, [tuple], [])
   use_parts(style, [record], [])
+  use_parts(style, [nested], [])
 }
 
 // A new rule has to be added here too.
