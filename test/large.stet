@@ -28,8 +28,9 @@ fn check_shortened(set: Str, names: [Text]) {
   if Set.of(texts).size != Set.of(names).size { fail WrongLabel { set } }
   for index, name in names {
     label = style.parse(texts[index])
-    :part(last) = label.pieces[label.pieces.size - 1] else fail WrongLabel { set }
-    if style.split(name).last() != last { fail WrongLabel { set } }
+    last = label.pieces.last() else fail WrongLabel { set }
+    :part(part) = last else fail WrongLabel { set }
+    if style.split(name).last() != part { fail WrongLabel { set } }
   }
 
   Console.print("{set}: {names.size} names shortened in {elapsed}")
