@@ -79,10 +79,28 @@ A set of 200,000 paths takes under two seconds. At worst, a name takes time in p
 ## What's proved
 For `Labels`, with any names, any choice of required parts and either end:
 - Labeling ends without a panic. Every name gets a label, and resolving it returns that name.
-- Different names never share a label.
+- Different names never share a label, and no label is just a gap.
 - A label is its name's shown parts in order, with one gap for each hidden stretch. Every required part is shown.
+- A name starts with only its required parts, reveals one more in each round, and stops for good as soon as it stands alone. So if the required parts are enough, nothing else shows.
 - The order of the names, and repeats among them, make no difference.
 
-The proofs are checked for parts that are Text (proved.stet). Other part types run the same code.
+For `Style`:
+- It accepts exactly the marks that aren't empty and have no double quote, where the gap mark doesn't contain the separator or run into it.
+- Different labels of text never print the same, and `parse` reads each back as it was. Labels of other parts print differently if their parts do.
+- `parse` ends without a panic on any text. So does `split`, whose parts join back into the name.
 
-These are only tested: that labels are as short as the rounds above make them, and are never just a gap, by comparing with a slow model; that different labels print differently and read back; and `shorten`.
+For `shorten`, with any texts, style, required parts and end:
+- It ends without a panic, and each answer is the printed label of the name in the same position.
+- Two answers are the same exactly when their names are.
+
+### Where the proofs stop
+- They're checked for five part types: Text, Int, a tuple and two records (proved.stet). Other part types run the same code, and your own `stet prove` repeats only some of the proofs for them.
+- They take it that `is_required` returns, and that its answer depends only on the name and the position. They also assume the claims of Stet's standard library, and that memory doesn't run out.
+- Whether your own parts print differently is up to their type.
+
+No rule rests on a check at run time.
+
+### What's only tested
+- Which part a name reveals next, and so how short its label ends up. That's compared with a slow model.
+- `last_part`, `first_part` and `no_part`, and which reason is given for a refused style.
+- The examples on this page, which test/readme.sh runs, and large sets, which test/large.stet runs. It prints their times, and sets no limit on them.
