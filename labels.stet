@@ -100,6 +100,7 @@ internal fn sorted_distinct<Part: Owned + Copy + Ordered>(names: [List<Part>]) -
       }
     }
   } by {
+    // This spares a long search when the parts are a user's own records.
     names_are_ordered(a, b, c)
   }
 
@@ -117,10 +118,13 @@ internal fn sorted_distinct<Part: Owned + Copy + Ordered>(names: [List<Part>]) -
   prove every j in 0..distinct.size {
     every i in 0..j { distinct[i] < distinct[j] }
   } by {
-    names_are_ordered(distinct[j - 1], distinct[j], distinct[j])
-    names_are_ordered(distinct[i], distinct[j], distinct[j])
+    // A name comes after its neighbor, since they differ.
     prove distinct[j - 1] != distinct[j]
+    names_are_ordered(distinct[j - 1], distinct[j], distinct[j])
+
+    // No earlier name comes after that neighbor, so none is equal to this one.
     prove i == j - 1 or not (distinct[j - 1] < distinct[i])
+    names_are_ordered(distinct[i], distinct[j], distinct[j])
   }
 
   distinct

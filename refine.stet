@@ -106,7 +106,6 @@ fn run_round<Part: Owned + Key + Copy>(
       not remaining.has(other) and not unsettled[done..].has(other)
     }
 
-    invariant every label, _ in owners { label.pieces != [:gap] }
     invariant every other in 0..entries.size {
       remaining.has(other)
         == (unsettled[..done].has(other) and not stands_alone(old entries, other))

@@ -12,11 +12,6 @@ pub proof fn only_equal_labels_print_alike(style: Style, a: Label<Text>, b: Labe
   claim if printed(style, tokens(a)) == printed(style, tokens(b)) { a == b }
 
   printed_reads_back(style, tokens(a))
-  tokens_decide_label(a, b)
-}
-
-proof fn tokens_decide_label(a: Label<Text>, b: Label<Text>) {
-  claim if tokens(a) == tokens(b) { a == b }
 }
 
 proof fn fields_read_back(style: Style, all: [Token]) {
