@@ -94,7 +94,7 @@ For `shorten`, with any texts, style, required parts and end:
 - Two answers are the same exactly when their names are.
 
 ### Where the proofs stop
-- They're checked for five part types: Text, Int, a tuple and two records (proved.stet). Other part types run the same code, and your own `stet prove` repeats only some of the proofs for them.
+- They're checked for five part types: Text, Int, a tuple and two records (proved.stet). Other part types run the same code. Your own `stet prove` repeats only the proofs that your claims rely on, and it can't do that for a record that holds its own type.
 - They take it that `is_required` returns, and that its answer depends only on the name and the position. They also assume the claims of Stet's standard library, and that memory doesn't run out.
 - Whether your own parts print differently is up to their type.
 

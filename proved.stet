@@ -157,7 +157,7 @@ pub fn shorten_all(names: [Text], style: Style, required: Required<Text>, from: 
 pub data Step { kind: Text, id: Int }
 Step is Ordered
 
-// A user's release proves the package again for their own type, and it's harder for one like this.
+// A user who relies on our claims proves them again, and that's harder for a type like this.
 pub data Nested { rank: u8, tags: List<Text>, is_open: Bool, step: Step, cells: List<List<Int>> }
 Nested is Ordered
 

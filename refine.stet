@@ -27,7 +27,8 @@ fn End.position(self, depth: Size, size: Size) -> Size {
 type Group { first: Size, is_alone: Bool = true, is_shared: List<Bool> = [] }
 
 // Reveals parts until the entries' labels all differ, and returns the index of each label's entry.
-pub fn refine<Part: Owned + Key + Copy>(
+// If this were `pub`, every user would have to prove its `proved require` for their own part type.
+internal fn refine<Part: Owned + Key + Copy>(
   edit entries: [Entry<Part>],
   from: End,
 ) -> Map<Label<Part>, Size> {

@@ -1,5 +1,5 @@
-// Shows that `<` puts names in one order. A user's release proves the sorting again for their own
-// part type, and for a record of several fields, the prover doesn't find this by itself.
+// Shows that `<` puts names in one order. A user who relies on our claims proves the sorting again
+// for their own part type, and for a record of several fields, the prover doesn't find this alone.
 
 proof fn parts_are_ordered<Part: Owned + Ordered>(a: Part, b: Part, c: Part) {
   claim not (a < b and b < a)
