@@ -185,6 +185,8 @@ pub fn shorten(
     only_equal_labels_print_alike(style, a.label, b.label)
   }
 
+  // Only a user's `claim never panics` needs this step, so keep it if `--prune` takes it out.
+  prove every name in split_names { labels.label_of(name) is not none }
   split_names.map(name => style.format(labels.label_of(name) else panic("every name has a label")))
 }
 

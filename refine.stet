@@ -169,9 +169,10 @@ fn group_by_label<Part: Owned + Key + Copy>(
 
   var groups = Map<Label<Part>, Group>()
   for done, index in indexes {
+    // A user's `claim never panics` is proved only if this stays apart from the next invariant.
+    invariant every _, group in groups { group.first < entries.size }
     invariant every label, group in groups {
-      group.first < entries.size
-        and indexes[..done].has(group.first)
+      indexes[..done].has(group.first)
         and entries[group.first].label == label
         and group.is_alone == every other in indexes[..done] {
           other == group.first or entries[other].label != label
