@@ -49,6 +49,13 @@ test "required parts show wherever they are, even if they're shared" {
   expect labeled("rab rcb", first_part) == "ra* rc*"
 }
 
+test "the ready-made choices require just the part that they name" (name: List<Int>) {
+  positions = List.filled_by(name.size, at => at)
+  expect positions.filter(at => last_part(name, at)) == positions.last_items(1)
+  expect positions.filter(at => first_part(name, at)) == positions.first_items(1)
+  expect not positions.any(at => no_part(name, at))
+}
+
 test "either end can be tried first" {
   expect labeled("raxf rbyf", no_part, :last) == "*x* *y*"
   expect labeled("raxf rbyf", no_part, :first) == "*a* *b*"

@@ -29,6 +29,13 @@ test "marks that would make labels ambiguous are refused" {
   expect Style("::", ":") fails :separator_in_gap
 }
 
+test "each refusal says what's wrong" {
+  expect "{BadStyle.empty_mark}".contains("can't be empty")
+  expect "{BadStyle.quote_in_mark}".contains("can't contain a double quote")
+  expect "{BadStyle.separator_in_gap}".contains("can't contain the separator")
+  expect "{BadQuotes {}}".contains("has to end with a quote")
+}
+
 test "broken quotes are refused, and needless ones aren't" {
   expect Style("/").parse(each(`"`, `"a`, `"a"b`, `a/"b""`, `"a/b`)) fails BadQuotes {}
   expect Style("/").parse(`"a"/b`) == parts(["a", "b"])
