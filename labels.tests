@@ -33,6 +33,22 @@ test "names that look alike hide what they share" {
   expect labeled("paxy pbxy", no_part) == "*a* *b*"
 }
 
+type Digit = Int where 0 <= it <= 2
+
+// The claims let a name reveal any hidden part, and the model would share a mistake in the rule.
+test "names of one length never show a part that they all share, unless it's required" (
+  differences: List<(Digit, Digit, Digit)>,
+  stretch: List<Digit>,
+  from: End,
+) {
+  names = differences.map(((a, b, c)) => stretch + [a] + stretch + [b, c] + stretch)
+  for entry in Labels.new(names, last_part, from).entries {
+    for at in 0..entry.name.size - 1 {
+      if entry.is_shown[at] { expect names.any(other => other[at] != entry.name[at]) }
+    }
+  }
+}
+
 test "a name stops revealing as soon as it stands alone" {
   expect labeled("raxf rbxf rcyf", last_part) == "*axf *bxf *yf"
 }
