@@ -18,7 +18,7 @@ fn main() {
 …/cart.rs
 ```
 
-To resolve labels, or to use parts of your own type, keep a `Labels`. A part can be text, an integer, a tuple of those, or a record that says `is Ordered`.
+To resolve labels, or to use parts of your own type, keep a `Labels`. A part can be text, an integer, a tuple of those, or a record that says `is Ordered`. A variant or an optional has no order, so turn it into one of those first.
 
 ```stet
 import you/labels { Labels }
@@ -74,7 +74,7 @@ So a label isn't always the shortest possible. It isn't a wildcard pattern eithe
 
 In print, a part goes in double quotes if it could be misread, as in `"…"/"a/b"`. Labels print differently so long as different parts do.
 
-A set of 200,000 paths takes under two seconds. At worst, a name takes time in proportion to the square of its number of parts.
+Labeling 200,000 paths takes about 1.5 seconds, and `shorten` takes about 2.5. At worst, a name takes time in proportion to its number of parts times its size in bytes. Two names of 16,000 and 16,001 slashes take 4 seconds, so limit the length of names that come from strangers.
 
 ## What's proved
 For `Labels`, with any names, any choice of required parts and either end:
@@ -97,10 +97,12 @@ For `shorten`, with any texts, style, required parts and end:
 - They're checked for five part types: Text, Int, a tuple and two records (proved.stet). Other part types run the same code. Your own `stet prove` repeats only the proofs that your claims rely on, and it can't do that for a record that holds its own type.
 - They take it that `is_required` returns, and that its answer depends only on the name and the position. They also assume the claims of Stet's standard library, and that memory doesn't run out.
 - Whether your own parts print differently is up to their type.
+- Your own function can `claim never panics` of these calls. But a module that says `must not panic` can't call `shorten`, `Labels.new` or `resolve`, since Stet doesn't use this package's claims for that line. `must only panic explicitly` works.
 
 No rule rests on a check at run time.
 
 ### What's only tested
-- Which part a name reveals next, and so how short its label ends up. That's compared with a slow model.
+- Which part a name reveals next, and so that shared parts stay hidden, that `from` is obeyed, and how short a label ends up. That's compared with a slow model.
 - `last_part`, `first_part` and `no_part`, and which reason is given for a refused style.
 - The examples on this page, which test/readme.sh runs, and large sets, which test/large.stet runs. It prints their times, and sets no limit on them.
+- That your own project can be proved. test/user_parts.sh tries one that has no claims. slow/user_claims.sh tries one that relies on ours, and has to be run by hand after a change to the proofs.
