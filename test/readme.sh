@@ -1,5 +1,5 @@
 #!/bin/sh
-# Runs each example in README.md as a user would, in a new project that adds this package, and
+# Releases each example in README.md as a user would, in a new project that adds this package, and
 # compares what it prints with the block of text that follows it.
 set -eu
 
@@ -23,7 +23,8 @@ stet add "$package" you/labels
 # If there are no examples, the pattern stays as it is and `cp` fails.
 for example in example*.txt; do
   cp "$example" src/main.stet
-  stet run > printed.txt
+  stet release
+  out/main > printed.txt
   diff -u "expected${example#example}" printed.txt
   echo "${example%.txt} prints what README.md says"
 done
