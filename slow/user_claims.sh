@@ -56,3 +56,4 @@ fn main() {
 END
 
 stet prove
+stet release

@@ -1,6 +1,6 @@
 #!/bin/sh
-# Proves a program that makes every public call, in a new project that adds this package. A user who
-# makes no claims mustn't have to prove any of ours, which may be too hard for their part type.
+# Releases a program that makes every public call, in a new project that adds this package. A user
+# who makes no claims mustn't have to prove any of ours, which may be too hard for their part type.
 # This one is a type that the prover can't show to be in order.
 set -eu
 
@@ -42,3 +42,4 @@ if stet prove -v 2>&1 | grep '^deps/'; then
 fi
 
 stet prove
+stet release
