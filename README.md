@@ -104,5 +104,5 @@ No rule rests on a check at run time.
 ### What's only tested
 - Which part a name reveals next, and so that shared parts stay hidden, that `from` is obeyed, and how short a label ends up. That's compared with a slow model.
 - `last_part`, `first_part` and `no_part`, and which reason is given for a refused style.
-- The examples on this page, which test/readme.sh runs, and large sets, which test/large.stet runs. It prints their times, and sets no limit on them.
-- That your own project can be proved. test/user_parts.sh tries one that has no claims. slow/user_claims.sh tries one that relies on ours, and has to be run by hand after a change to the proofs.
+- The examples on this page, which test/readme.sh releases and runs, and large sets, which test/large.stet runs. It prints their times, and sets no limit on them.
+- That your own project can be proved and released. test/user_parts.sh tries one that has no claims. slow/user_claims.sh tries one that relies on ours, and has to be run by hand after a change to the proofs.

@@ -144,13 +144,16 @@ pub fn Labels.label_of(self, name: [Part]) -> read Label<Part>? {
 
 // Returns the name that has exactly this label, or none if no name in the set does.
 pub fn Labels.resolve(self, label: Label<Part>) -> [Part]? {
+  claim never panics
   claim every entry in @entries {
     if entry.label == label { result == entry.name[..] }
   }
 
   claim if result is not none { @entries.any(entry => entry.label == label) }
 
-  @entries[try @owners.get(label)].name
+  // Only a claim shows that this index is in range, and a user's release can't use one for a guard.
+  entry = @entries.get(try @owners.get(label)) else panic("each label's owner is an entry")
+  entry.name
 }
 
 // Does the whole job for names that are text. It splits each one at the style's separator, and

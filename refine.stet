@@ -50,6 +50,8 @@ internal fn refine<Part: Owned + Key + Copy>(
   // Each round costs every unsettled name a hidden part, and no list has this many items.
   spec var rounds_left = 1 << 57
   while not unsettled.is_empty() {
+    // A user's release needs this said plainly, here and in `run_round`, to prove its `require`.
+    invariant every index in unsettled { index < entries.size }
     invariant only_revealed(old entries, entries) and is_between_rounds(entries, owners, unsettled)
     invariant identical(past.first, old entries) and leads_to(past.first, past.starts, entries)
     invariant every index in 0..entries.size {
@@ -77,6 +79,7 @@ fn run_round<Part: Owned + Key + Copy>(
   require every index in unsettled { index < entries.size }
   proved require are_distinct(entries), is_between_rounds(entries, owners, unsettled)
   claim never panics
+  claim every index in result { index < entries.size }
   claim only_revealed(old entries, entries) and is_between_rounds(entries, owners, result)
   claim every index in 0..entries.size {
     result.has(index) == (unsettled.has(index) and not stands_alone(old entries, index))
@@ -94,6 +97,7 @@ fn run_round<Part: Owned + Key + Copy>(
   groups = group_by_label(entries, unsettled, from)
   var remaining = List<Size>()
   for done, index in unsettled {
+    invariant every other in remaining { other < entries.size }
     invariant only_revealed(old entries, entries) and owners_are_right(entries, owners)
     invariant every other in remaining {
       every k in done..unsettled.size { other < unsettled[k] }
