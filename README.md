@@ -65,6 +65,25 @@ demo/main.stet is a longer program to start from.
 
 `is_required(name, at)` says whether the part at that position must show. `last_part`, `first_part` and `no_part` are ready to use. `from` is the end that's tried first, which is `:last` unless you pass `:first`.
 
+A trailing separator makes an empty part, so with `last_part`, `shop/docs/` can be labeled `…/`. To avoid that, require the last part that isn't empty.
+
+```stet
+import you/labels { Style }
+
+fn last_nonempty_part(name: [Text], at: Int) -> Bool {
+  not name[at].is_empty() and name[at + 1..].all(part => part.is_empty())
+}
+
+fn main() {
+  paths: List<Text> = ["shop/docs/", "shop/x.c"]
+  for label in labels.shorten(paths, Style("/"), last_nonempty_part) { Console.print(label) }
+}
+```
+```text
+…/docs/…
+…/x.c
+```
+
 ## How labels are chosen
 Each name starts with only its required parts, and a gap for each stretch of the others. Then, in rounds:
 1. A name whose label is unlike every other, and isn't just a gap, keeps it for good.
@@ -96,6 +115,7 @@ For `shorten`, with any texts, style, required parts and end:
 ### Where the proofs stop
 - They're checked for five part types: Text, Int, a tuple and two records (proved.stet). Other part types run the same code. Your own `stet prove` repeats only the proofs that your claims rely on, and it can't do that for a record that holds its own type.
 - They take it that `is_required` returns, and that its answer depends only on the name and the position. They also assume the claims of Stet's standard library, and that memory doesn't run out.
+- Your own proof can't rely on `parse` undoing `format`. That rule is proved here, in proved.stet, but isn't one of the claims that your project is given.
 - Whether your own parts print differently is up to their type.
 - Your own function can `claim never panics` of these calls. But a module that says `must not panic` can't call `shorten`, `Labels.new` or `resolve`, since Stet doesn't use this package's claims for that line. `must only panic explicitly` works.
 
