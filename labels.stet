@@ -13,14 +13,18 @@ import ./proofs/order { names_are_ordered }
 import ./refine as refinement
 import ./rounds { Rounds, leads_to }
 import ./style as style_module { only_equal_labels_print_alike, printed, tokens }
+import ./titles as titles_module { fit_entries }
 
 pub type BadQuotes = style_module.BadQuotes
 pub type BadStyle = style_module.BadStyle
+pub type BadWidth = titles_module.BadWidth
 pub type End = refinement.End
 pub type Entry<Part: Owned + Key + Copy> = entry_module.Entry<Part>
 pub type Label<Part: Owned> = label_module.Label<Part>
 pub type Piece<Part: Owned> = label_module.Piece<Part>
 pub type Style = style_module.Style
+pub type Title = titles_module.Title
+pub type Titles = titles_module.Titles
 
 // A set of names and their labels. It never changes, since one more name can change other labels.
 // `entries` has each name once, in ascending order.
@@ -138,8 +142,13 @@ pub fn Labels.label_of(self, name: [Part]) -> read Label<Part>? {
 
   claim if result is not none { @entries.any(entry => entry.name == name) }
 
-  entry = try @entries.get(@entries.partition_point(entry => entry.name[..] < name))
+  entry = try @entries.get(@position_of(name))
   if entry.name == name { entry.label } else { none }
+}
+
+// Returns where the name is in `entries`, or where it would go.
+fn Labels.position_of(self, name: [Part]) -> Int {
+  @entries.partition_point(entry => entry.name[..] < name)
 }
 
 // Returns the name that has exactly this label, or none if no name in the set does.
@@ -191,6 +200,24 @@ pub fn shorten(
   // Only a user's `claim never panics` needs this step, so keep it if `--prune` takes it out.
   prove every name in split_names { labels.label_of(name) is not none }
   split_names.map(name => style.format(labels.label_of(name) else panic("every name has a label")))
+}
+
+// Like `shorten`, but it fits each label to `width` columns of a terminal, if it can.
+pub fn fit(
+  names: [Text],
+  style: Style,
+  is_required: fn([Text], Int) -> Bool,
+  width: Int,
+  from: End = :last,
+) -> Titles fails BadWidth {
+  if width < 1 { fail BadWidth { width } }
+
+  split_names = names.map(name => style.split(name))
+  labels = Labels.new(split_names, is_required, from)
+  titles = fit_entries(labels.entries, style, width)
+  Titles.new(names, split_names.map(name => {
+    copy (titles.get(labels.position_of(name)) else panic("every name has a title"))
+  }))
 }
 
 // Three common choices for `is_required`.
