@@ -214,7 +214,7 @@ pub fn fit(
 
   split_names = names.map(name => style.split(name))
   labels = Labels.new(split_names, is_required, from)
-  titles = fit_entries(labels.entries, style, width)
+  titles = fit_entries(labels.entries, style, is_required, width)
   Titles.new(names, split_names.map(name => {
     copy (titles.get(labels.position_of(name)) else panic("every name has a title"))
   }))

@@ -72,7 +72,7 @@ pub fn Style.format<Part: Owned + Shown>(self, label: Label<Part>) -> Text {
   if fields is [only] and only.is_empty() { quoted("") } else { fields.join(@separator) }
 }
 
-fn Style.format_part(self, take part: Text) -> Text {
+internal fn Style.format_part(self, take part: Text) -> Text {
   claim result == field_of(self, :word(old part.bytes))
 
   is_ambiguous = part == @gap or part.starts_with(quote) or would_be_cut(part, @separator)

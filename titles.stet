@@ -2,9 +2,11 @@
 
 must only panic explicitly
 
-import unicode { display_width }
+import ./clashes { settle_clashes }
+import ./clip { clip_to_fit }
 import ./entry { Entry }
 import ./style { Style }
+import ./widths { fits }
 
 // A title that's too wide is its name's printed label.
 pub data Title { text: Text, is_too_wide: Bool }
@@ -30,12 +32,26 @@ internal fn Titles.new(names: [Text], take all: List<Title>) -> Titles {
 // Returns the whole name whose title is exactly this text, or none if no name in the set has it.
 pub fn Titles.resolve(self, title: Str) -> Str? { (try @names.get(title))[..] }
 
-// Returns a title for each entry.
-internal fn fit_entries(entries: [Entry<Text>], style: Style, width: Int) -> List<Title> {
-  entries.map(entry => {
-    text = style.format(entry.label)
-    Title { is_too_wide: not fits(text, width), text }
-  })
+// Returns a different title for each entry.
+internal fn fit_entries(
+  entries: [Entry<Text>],
+  style: Style,
+  is_required: fn([Text], Int) -> Bool,
+  width: Int,
+) -> List<Title> {
+  labels = entries.map(entry => style.format(entry.label))
+  wanted = entries.map(entry => wanted_title(entry, style, is_required, width))
+  settle_clashes(wanted, labels).map(text => Title { text, is_too_wide: not fits(text, width) })
 }
 
-fn fits(title: Str, width: Int) -> Bool { display_width(title) <= width }
+// Returns the title that a name gets unless it clashes with another's.
+fn wanted_title(
+  entry: Entry<Text>,
+  style: Style,
+  is_required: fn([Text], Int) -> Bool,
+  width: Int,
+) -> Text {
+  label = style.format(entry.label)
+  if fits(label, width) { return label }
+  clip_to_fit(entry, style, is_required, width) else label
+}

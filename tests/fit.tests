@@ -1,6 +1,6 @@
 // Examples of fitting titles to a width.
 
-import labels { BadWidth, Style, Titles, fit, last_part }
+import labels { BadWidth, Style, Titles, fit, last_part, no_part }
 
 const shop: List<Text> = [
   "shop/server/src/main.rs",
@@ -50,4 +50,78 @@ test "only a title's exact text resolves" {
   expect titles.resolve("…/server/…/main.rs") == "shop/server/src/main.rs"
   expect titles.resolve("…/cart.rs") == "shop/client/src/cart.rs"
   expect titles.resolve(each(`…/"cart.rs"`, "shop/client/src/cart.rs", `"`, "")) is none
+}
+
+test "a long part is clipped, with as many characters kept as fit" {
+  metrics: List<Text> = [
+    "prod.eu.checkout-service-7d9f8b6c5d-szprk.http.p50",
+    "prod.eu.checkout-service-7d9f8b6c5d-szprk.http.p99",
+    "prod.eu.checkout-service-7d9f8b6c5d-m625h.http.p50",
+    "prod.eu.checkout-service-7d9f8b6c5d-m625h.http.p99",
+  ]
+
+  expect spelled(fit(metrics, Style(".", "*"), last_part, 24)) == [
+    "*.checkou*d-szprk.*.p50",
+    "*.checkou*d-szprk.*.p99",
+    "*.checkou*d-m625h.*.p50",
+    "*.checkou*d-m625h.*.p99",
+  ]
+}
+
+test "a clipped title resolves, and the label that it replaced doesn't" {
+  titles = fit(shop, Style("/"), last_part, 17)
+  expect spelled(titles) == ["…/se…er/…/main.rs", "…/cl…nt/…/main.rs", "…/cart.rs"]
+  expect titles.resolve("…/se…er/…/main.rs") == "shop/server/src/main.rs"
+  expect titles.resolve("…/server/…/main.rs") is none
+}
+
+test "one k serves the whole title, and a part that it wouldn't narrow stays whole" {
+  paths: List<Text> = ["abcdefg/0123456789/f", "abcdefg/x/f", "y/0123456789/f"]
+  expect fitted(paths, 19)[0] == "abcdefg/0123…6789/f"
+  expect fitted(paths, 17)[0] == "abcdefg/012…789/f"
+  expect fitted(paths, 16)[0] == "ab…fg/01…89/f"
+}
+
+test "a required part is never clipped" {
+  expect fitted(["a/a-long-file-name"], 9) == ["…/a-long-file-name (too wide)"]
+  expect spelled(fit(["a/a-long-file-name"], Style("/"), no_part, 9)) == ["…/a-l…ame"]
+}
+
+test "names that would clip alike go back to their labels" {
+  paths: List<Text> = [
+    "backup-monday-full/db.sql",
+    "backup-friday-full/db.sql",
+    "backup-monday-diff/db.sql",
+  ]
+
+  expect fitted(paths, 16) == [
+    "backup-monday-full/db.sql (too wide)",
+    "backup-friday-full/db.sql (too wide)",
+    "back…diff/db.sql",
+  ]
+}
+
+test "a name doesn't clip to another's label, and doesn't clash with its own repeat" {
+  expect fitted(["abcdefgh/f", "ab…gh/f", "abcdefgh/f"], 7)
+    == ["abcdefgh/f (too wide)", "ab…gh/f", "abcdefgh/f (too wide)"]
+  expect fitted(["abcdefgh/f", "x/f", "abcdefgh/f"], 7) == ["ab…gh/f", "x/f", "ab…gh/f"]
+}
+
+test "clipping counts the characters that a person sees" {
+  expect fitted(["東京都庁舎資料/a.md", "cafe\u{301}-menu-re\u{301}sume\u{301}/a.md"], 14)
+    == ["東京…資料/a.md", "cafe\u{301}…sume\u{301}/a.md"]
+  expect fitted(["🇫🇷👍🏽-and-🇯🇵🇰🇪/f", "x/f"], 11)[0] == "🇫🇷👍🏽…🇯🇵🇰🇪/f"
+}
+
+test "a clipped part is quoted like any other" {
+  expect fitted([`"abcdefgh"/f`, "x/f"], 12)[0] == `"""a…h"""/f`
+}
+
+test "the largest k is found even if a smaller one doesn't fit" {
+  // Keeping two would make a separator with the gap mark, and so need quotes.
+  expect spelled(fit([`a:cdefgh""`], Style("::", ":*"), no_part, 8)) == [`a:c:*h""`]
+}
+
+test "a clip that only saves the quotes still counts" {
+  expect spelled(fit(["xabc"], Style("abcabc"), no_part, 5)) == ["xa…bc"]
 }
