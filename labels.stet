@@ -202,19 +202,21 @@ pub fn shorten(
   split_names.map(name => style.format(labels.label_of(name) else panic("every name has a label")))
 }
 
-// Like `shorten`, but it fits each label to `width` columns of a terminal, if it can.
+// Like `shorten`, but it fits each label to `width` columns of a terminal, if it can. With `fill`,
+// it uses any spare room to reveal more parts.
 pub fn fit(
   names: [Text],
   style: Style,
   is_required: fn([Text], Int) -> Bool,
   width: Int,
   from: End = :last,
+  fill: Bool = false,
 ) -> Titles fails BadWidth {
   if width < 1 { fail BadWidth { width } }
 
   split_names = names.map(name => style.split(name))
   labels = Labels.new(split_names, is_required, from)
-  titles = fit_entries(labels.entries, style, is_required, width)
+  titles = fit_entries(labels.entries, style, is_required, width, from, fill)
   Titles.new(names, split_names.map(name => {
     copy (titles.get(labels.position_of(name)) else panic("every name has a title"))
   }))

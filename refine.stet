@@ -13,7 +13,7 @@ import ./rounds { Rounds, has_stood_alone, leads_to, shows_one_more, stands_alon
 // them.
 pub type End = first | last
 
-fn End.position(self, depth: Size, size: Size) -> Size {
+internal fn End.position(self, depth: Size, size: Size) -> Size {
   require depth < size
 
   match self {

@@ -5,6 +5,8 @@ must only panic explicitly
 import ./clashes { settle_clashes }
 import ./clip { clip_to_fit }
 import ./entry { Entry }
+import ./fill { fill_to_fit }
+import ./refine { End }
 import ./style { Style }
 import ./widths { fits }
 
@@ -38,9 +40,11 @@ internal fn fit_entries(
   style: Style,
   is_required: fn([Text], Int) -> Bool,
   width: Int,
+  from: End,
+  fill: Bool,
 ) -> List<Title> {
   labels = entries.map(entry => style.format(entry.label))
-  wanted = entries.map(entry => wanted_title(entry, style, is_required, width))
+  wanted = entries.map(entry => wanted_title(entry, style, is_required, width, from, fill))
   settle_clashes(wanted, labels).map(text => Title { text, is_too_wide: not fits(text, width) })
 }
 
@@ -50,7 +54,10 @@ fn wanted_title(
   style: Style,
   is_required: fn([Text], Int) -> Bool,
   width: Int,
+  from: End,
+  fill: Bool,
 ) -> Text {
+  if fill and fill_to_fit(entry, style, from, width) is some(filled) { return filled }
   label = style.format(entry.label)
   if fits(label, width) { return label }
   clip_to_fit(entry, style, is_required, width) else label

@@ -125,3 +125,46 @@ test "the largest k is found even if a smaller one doesn't fit" {
 test "a clip that only saves the quotes still counts" {
   expect spelled(fit(["xabc"], Style("abcabc"), no_part, 5)) == ["xa…bc"]
 }
+
+fn filled(paths: [Text], width: Int) -> List<Text> {
+  spelled(fit(paths, Style("/"), last_part, width, fill: true))
+}
+
+test "filling reveals parts while there's room, and a name that fits whole shows whole" {
+  expect filled(shop, 20)
+    == ["…/server/src/main.rs", "…/client/src/main.rs", "…/client/src/cart.rs"]
+  expect filled(shop, each(23, Int.max_value())) == shop
+}
+
+test "filling starts from the end that's tried first" {
+  metrics: List<Text> = [
+    "prod.eu.checkout.latency.p99",
+    "prod.us.checkout.latency.p99",
+    "prod.us.search.errors.count",
+  ]
+
+  expect spelled(fit(metrics, Style(".", "*"), no_part, 22, :first, fill: true))
+    == ["prod.eu.checkout.*", "prod.us.checkout.*", "prod.us.search.*"]
+}
+
+test "filling doesn't skip a part that's too wide" {
+  expect filled(["a/b/a-long-folder/c/f"], 12) == ["…/c/f"]
+}
+
+test "the longest run is found even if a shorter one, or the label, doesn't fit" {
+  expect filled(["/a/f"], 4) == ["/a/f"]
+  expect spelled(fit(["a/b/f"], Style("/", "[...]"), last_part, 5, fill: true)) == ["a/b/f"]
+}
+
+test "with no room to fill, the title is the label, or is clipped" {
+  width = each(16, 17, 18)
+  expect filled(shop, width)[..2] == fitted(shop, width)[..2]
+}
+
+test "a filled title and a clipped one that match both go back to their labels" {
+  paths: List<Text> = ["ab…gh/f", "abcdefgh/f", "x/f"]
+  style = Style("/")
+  titles = fit(paths, style, (name, at) => (name[0] == "ab…gh") == (at == 0), 7, fill: true)
+  expect spelled(titles) == ["ab…gh/…", "abcdefgh/f (too wide)", "x/f"]
+  expect titles.resolve("ab…gh/f") is none
+}
