@@ -1,0 +1,187 @@
+// Checks the rules for titles, and compares `fit` with a slow model, at every width that matters.
+
+import labels { End, Entry, Label, Labels, Piece, Style, Title, fit, shorten }
+import random
+import unicode { display_width, graphemes }
+
+type Required = nothing | first | last | odd
+
+fn Required.covers(self, name: [Text], at: Int) -> Bool {
+  match self {
+    :nothing => false
+    :first => at == 0
+    :last => at == name.size - 1
+    :odd => (at + name[0].size) % 2 == 1
+  }
+}
+
+type Request { style: Style, required: Required, from: End, fill: Bool }
+
+// Takes a name's parts, with none for each that's hidden.
+fn Request.print(self, parts: [Text?]) -> Text {
+  var pieces = List<Piece<Text>>()
+  for part in parts {
+    if part is some(text) {
+      pieces.push(:part(text))
+    } else if pieces.last() is not some(:gap) {
+      pieces.push(:gap)
+    }
+  }
+
+  @style.format(Label { pieces })
+}
+
+fn Request.clip(self, part: Text, k: Int) -> Text {
+  characters = graphemes(part).list()
+  if k > characters.size { return part }
+  clipped = characters[..k].join("") + @style.gap + characters[characters.size - k..].join("")
+  if display_width(@print([clipped])) < display_width(@print([part])) { clipped } else { part }
+}
+
+// Lists every title that a name could have, in the order that the ticket prefers them.
+fn Request.choices(self, entry: Entry<Text>) -> List<Text> {
+  name = entry.name
+  positions = List.filled_by(name.size, at => at)
+  shown: List<Text?> = positions.map(at => if entry.is_shown[at] { some(name[at]) } else { none })
+
+  var choices: List<Text> = [@print(shown)], filled = copy shown
+  for at in if @from is :first { positions } else { positions.reversed() } {
+    if @fill and filled[at] is none {
+      filled[at] = name[at]
+      choices.insert(0, @print(filled))
+    }
+  }
+
+  for k in reverse 2..name.sum(part => part.size) + 2 {
+    clipped = positions.map(at => {
+      shown[at].map(part => if @required.covers(name, at) { part } else { @clip(part, k) })
+    })
+
+    choices.push(@print(clipped))
+  }
+
+  choices
+}
+
+fn model(choices: [List<Text>], labels: [Text], width: Int) -> List<Text> {
+  var titles = List.filled_by(labels.size, index => {
+    copy (choices[index].first_where(text => display_width(text) <= width) else labels[index])
+  })
+
+  while Set.of(titles).size < titles.size {
+    round = copy titles
+    for index, title in round {
+      if round.count(other => other == title) > 1 { titles[index] = labels[index] }
+    }
+  }
+
+  titles
+}
+
+fn Request.check(self, names: [Text]) {
+  distinct = Set.of(names).keys()
+  found =
+    Labels.new(names.map(name => @style.split(name)), (n, at) => @required.covers(n, at), @from)
+  choices = distinct.map(name => {
+    @choices(found.entries.first_where(e => e.name == @style.split(name)) else panic("no entry"))
+  })
+
+  labels = shorten(distinct, @style, (name, at) => @required.covers(name, at), @from)
+  widest = choices.flat_map(texts => texts.map(display_width)).max() else 0
+
+  // The model sees each name once, and `fit` sees them in another order, with repeats.
+  asked = names.reversed() + names.first_items(2)
+  for width in 1..=widest + 1 {
+    titles = fit(asked, @style, (name, at) => @required.covers(name, at), width, @from, @fill)
+    expected = model(choices, labels, width)
+    expect titles.all.size == asked.size
+    for at, title in titles.all {
+      index = distinct.find(asked[at]) else panic("no such name")
+      expect title.text == expected[index]
+      expect titles.resolve(title.text) == asked[at][..]
+      expect title.is_too_wide == (display_width(title.text) > width)
+      if title.is_too_wide { expect title.text == labels[index] }
+    }
+
+    for text in choices.flat_map(texts => texts) {
+      expect (titles.resolve(text) is none) == not expected.has(text)
+    }
+  }
+}
+
+// Some of these marks are wide, take no room, run into a part, or join an emoji beside them.
+const marks: List<(Text, Text)> = [
+  ("/", "…"),
+  ("/", "*"),
+  ("/", "[...]"),
+  ("::", ":*"),
+  ("東", "\t"),
+  ("\u{200d}", "👍"),
+  ("👍", "\u{200d}"),
+  ("🏽", "❤"),
+]
+
+const letters: List<Text> = [
+  "a",
+  "b",
+  "ab",
+  "abab",
+  "\"",
+  ":",
+  "…",
+  "*",
+  "京",
+  "\u{301}",
+  "\t",
+  "👍",
+  "🏽",
+  "\u{200d}",
+  "❤",
+  "\u{fe0f}",
+  "🇫",
+]
+
+// The names are built from a few parts, so that they share some and can clip alike.
+test "awkward names get the model's titles" (seed: u32, required: Required, from: End, fill: Bool) {
+  var rng = random.new(Int(seed))
+  for (separator, gap) in marks {
+    alphabet = letters[..1 + rng.below(letters.size)]
+    words = List.filled_by(4, _ => {
+      List.filled_by(rng.below(9), _ => alphabet[rng.below(alphabet.size)]).join("")
+    })
+
+    names = List.filled_by(rng.below(6), _ => {
+      List.filled_by(1 + rng.below(5), _ => words[rng.below(words.size)]).join(separator)
+    })
+
+    Request { style: Style(separator, gap), required, from, fill }.check(names)
+  }
+}
+
+// Trying every width against the model takes cubic time, so long names have tests of their own.
+type ShortName = Text where it.size <= 40
+type FewNames = List<ShortName> where it.size <= 4
+
+test "any short names get the model's titles" (
+  names: FewNames,
+  required: Required,
+  from: End,
+  fill: Bool,
+) {
+  Request { style: Style("/"), required, from, fill }.check(names.map(name => copy name))
+}
+
+test "every set of names whose clips and labels can match gets the model's titles" {
+  parts: List<Text> = ["abcxyzdef", "abcXYZdef", "abc…def", "ab…ef", "abCxyzDef"]
+  request = Request {
+    style: Style("/"),
+    required: each(Required.all),
+    from: each(End.all),
+    fill: each(false, true),
+  }
+
+  for chosen in 1..1 << parts.size {
+    positions = List.filled_by(parts.size, at => at).filter(at => ((chosen >> at) & 1) == 1)
+    request.check(positions.map(at => "{parts[at]}/f"))
+  }
+}
