@@ -6,18 +6,35 @@ import ./entry { Entry }
 import ./label { Label, abbreviate }
 import ./refine { End }
 import ./style { Style }
-import ./widths { fits }
+import ./widths { fits, least_label_width, least_part_width, least_width }
 
 // Returns the title that reveals the longest run of hidden parts and fits, or none if none fits.
 internal fn fill_to_fit(entry: Entry<Text>, style: Style, from: End, width: Int) -> Text? {
-  // Revealing more can print narrower, by closing a gap, so this can't stop at the first misfit.
-  for depth in reverse 0..entry.name.size {
-    if entry.is_shown[from.position(depth, entry.name.size)] { continue }
+  for depth in reverse depths_that_may_fit(entry, style, from, width) {
     title = style.format(fill_label(entry, from, depth))
     if fits(title, width) { return title }
   }
 
   none
+}
+
+// Returns the depths of the hidden parts at which a run might end and still fit, nearest first.
+fn depths_that_may_fit(entry: Entry<Text>, style: Style, from: End, width: Int) -> List<Size> {
+  size = entry.name.size
+  separator = least_width(style.separator)
+  gap = least_width(style.gap)
+
+  // Revealing more can print narrower, by closing a gap, so this can't stop at the first misfit.
+  var depths = List<Size>(), least = least_label_width(entry.label, style)
+  for depth in 0..size {
+    at = from.position(depth, size)
+    if entry.is_shown[at] { continue }
+    closes_gap = depth + 1 == size or entry.is_shown[from.position(depth + 1, size)]
+    least += least_part_width(entry.name[at], style) + if closes_gap { -gap } else { separator }
+    if least <= width { depths.push(depth) }
+  }
+
+  depths
 }
 
 // Reveals every part up to and including the one at this depth.

@@ -1,7 +1,41 @@
 // Measures text in a terminal's columns.
+//
+// Only `fits` decides whether a title fits. But printing and measuring every title that a long name
+// could have would take quadratic time, so the searches first rule out those whose least width is
+// too great. A least width must never be too high, or a title that fits would be missed.
 
 must only panic explicitly
 
 import unicode { display_width }
+import ./label { Label }
+import ./style { Style }
+
+// It joins a skin tone or a zero-width joiner that follows it, and a joiner that comes before it.
+const emoji = "👍"
+
+// It's negative for a joiner, which can make one emoji of the two beside it.
+internal type LeastWidth = Int where -4 <= it <= 1 << 48
 
 internal fn fits(title: Str, width: Int) -> Bool { display_width(title) <= width }
+
+// Returns the fewest columns that this text can add to a title, wherever it goes. That's its width,
+// unless one of its ends could join an emoji.
+internal fn least_width(text: Str) -> LeastWidth {
+  width = display_width(text)
+  if text.is_ascii() { width } else { min(width, display_width("{emoji}{text}{emoji}") - 4) }
+}
+
+internal fn least_part_width(part: Str, style: Style) -> LeastWidth {
+  least_width(style.format_part(part))
+}
+
+internal fn least_label_width(label: Label<Text>, style: Style) -> i128 {
+  separator = least_width(style.separator)
+  gap = least_width(style.gap)
+  var least = i128(-separator)
+  for piece in label.pieces {
+    least += separator + if piece is :part(part) { least_part_width(part, style) } else { gap }
+  }
+
+  least
+}

@@ -2,6 +2,7 @@
 
 import labels { Labels, Style, last_part, no_part }
 import random
+import unicode { display_width }
 
 data WrongLabel { set: Text }
 
@@ -36,6 +37,26 @@ fn check_shortened(set: Str, names: [Text]) {
   Console.print("{set}: {names.size} names shortened in {elapsed}")
 }
 
+// Checks that each title resolves and is marked rightly, and returns the first one's width.
+fn check_fitted(set: Str, names: [Text], width: Int, fill: Bool = false) -> Int {
+  start = Clock.monotonic()
+  titles = labels.fit(names, Style("/"), last_part, width, fill: fill)
+  elapsed = Clock.monotonic() - start
+
+  for index, title in titles.all {
+    if titles.resolve(title.text) != names[index][..] { fail WrongLabel { set } }
+    if title.is_too_wide != (display_width(title.text) > width) { fail WrongLabel { set } }
+  }
+
+  Console.print("{set}: {names.size} names fitted to {width} columns in {elapsed}")
+  display_width((titles.all.first() else fail WrongLabel { set }).text)
+}
+
+// The first name is far too long, and its title has to use all of the room.
+fn check_full_width(set: Str, names: [Text], width: Int, fill: Bool = false) {
+  if check_fitted(set, names, width, fill) != width { fail WrongLabel { set } }
+}
+
 // Paths of 4 to 12 parts, in which many files have the same name.
 fn source_tree(count: Size) -> List<List<Text>> {
   var rng = random.new(1)
@@ -57,4 +78,9 @@ fn main() {
 
   check_shortened("a source tree", source_tree(200_000).map(parts => parts.join("/")))
   check_shortened("a part of many quotes", ["a/" + "\"".repeat(1_000_000), "/".repeat(500_000)])
+
+  paths = source_tree(200_000).map(parts => parts.join("/"))
+  _ = check_fitted("a source tree, filled", paths, 60, fill: true)
+  check_full_width("many parts, filled", ["/".repeat(500_000)], 250_000, fill: true)
+  check_full_width("many emoji, filled", ["👍🏽/".repeat(200_000)], 300_002, fill: true)
 }
