@@ -2,11 +2,11 @@
 
 must only panic explicitly
 
-import unicode { display_width, grapheme_count, graphemes }
+import unicode { display_width, graphemes }
 import ./entry { Entry }
 import ./label { Label, abbreviate }
-import ./style { Style }
-import ./widths { fits }
+import ./style { Style, doubled_quote, quote }
+import ./widths { fits, least_label_width, least_part_width, least_width }
 
 // A clipped part keeps at least this many characters at each end.
 const least_kept = 2
@@ -20,15 +20,61 @@ internal fn clip_to_fit(
 ) -> Text? {
   name = entry.name
   may_clip = List.filled_by(name.size, at => entry.is_shown[at] and not is_required(name, at))
-
-  // Keeping more can print narrower, by losing a pair of quotes, so this can't be a binary search.
-  longest = name.map(grapheme_count).max() else 0
-  for kept in reverse least_kept..longest + 1 {
+  for kept in reverse counts_that_may_fit(entry, style, may_clip, width) {
     title = style.format(clip_label(entry, style, may_clip, kept))
     if fits(title, width) { return title }
   }
 
   none
+}
+
+// Returns each number of characters that the parts might keep at each end and fit, fewest first.
+fn counts_that_may_fit(
+  entry: Entry<Text>,
+  style: Style,
+  may_clip: [Bool],
+  width: Int,
+) -> List<Size> {
+  require may_clip.size == entry.name.size
+
+  var savings = List<List<Int>>()
+  for at, part in entry.name {
+    if may_clip[at] { savings.push(most_saved(part, style)) }
+  }
+
+  // Keeping more can print narrower, by losing a pair of quotes, so this can't be a binary search.
+  var counts = List<Size>()
+  unclipped = least_label_width(entry.label, style)
+  for kept in least_kept..(savings.map(saved => saved.size).max() else 0) {
+    var least = unclipped
+    for saved in savings {
+      if kept < saved.size { least -= saved[kept] }
+    }
+
+    if least <= width { counts.push(kept) }
+  }
+
+  counts
+}
+
+// Says, by the number of characters kept, how far a clip can lower this part's least width.
+fn most_saved(part: Str, style: Style) -> List<Int> {
+  // A part that starts with a quote is quoted however it's clipped, and its own quotes are doubled.
+  is_quoted = part.starts_with(quote)
+  widths = graphemes(part).map(character => {
+    least_width(if is_quoted { character.replace(quote, doubled_quote) } else { character })
+  })
+
+  var saved = i128(least_part_width(part, style) - least_width(style.gap))
+  if is_quoted { saved -= 2 }
+
+  var savings: List<Int> = [Int(max(saved, 0))]
+  for at, width in widths {
+    saved -= width + widths[widths.size - 1 - at]
+    savings.push(Int(max(saved, 0)))
+  }
+
+  savings
 }
 
 fn clip_label(entry: Entry<Text>, style: Style, may_clip: [Bool], kept: Size) -> Label<Text> {

@@ -83,4 +83,14 @@ fn main() {
   _ = check_fitted("a source tree, filled", paths, 60, fill: true)
   check_full_width("many parts, filled", ["/".repeat(500_000)], 250_000, fill: true)
   check_full_width("many emoji, filled", ["👍🏽/".repeat(200_000)], 300_002, fill: true)
+
+  _ = check_fitted("a source tree", paths, 40)
+  check_full_width("a long part", ["a".repeat(1_000_000) + "/f", "x/f"], 500_003)
+  check_full_width("a part of many quotes", ["\"".repeat(1_000_000) + "/f", "x/f"], 500_005)
+  check_full_width("a part of many emoji", ["👍🏽".repeat(200_000) + "/f", "x/f"], 200_003)
+  check_full_width(
+    "a part that's mostly invisible",
+    ["abcd{"\t".repeat(1_000_000)}efgh/f", "x/f"],
+    9,
+  )
 }

@@ -1,6 +1,7 @@
 // Examples of fitting titles to a width.
 
 import labels { BadWidth, Style, Titles, fit, last_part, no_part }
+import unicode { display_width }
 
 const shop: List<Text> = [
   "shop/server/src/main.rs",
@@ -167,4 +168,13 @@ test "a filled title and a clipped one that match both go back to their labels" 
   titles = fit(paths, style, (name, at) => (name[0] == "ab…gh") == (at == 0), 7, fill: true)
   expect spelled(titles) == ["ab…gh/…", "abcdefgh/f (too wide)", "x/f"]
   expect titles.resolve("ab…gh/f") is none
+}
+
+// Generated names like these showed that printing every candidate took too long.
+test "long names are fitted at many widths without delay" {
+  paths: List<Text> = ["/".repeat(5000), "each index is an entry's".repeat(176)]
+  for width in 5..4000 by 100 {
+    expect display_width(filled(paths, width)[0]) == width
+    expect display_width(fit(paths, Style("/"), no_part, width).all[1].text) == width
+  }
 }
