@@ -18,6 +18,8 @@ internal fn clip_to_fit(
   is_required: fn([Text], Int) -> Bool,
   width: Int,
 ) -> Text? {
+  claim if result is some(title) { fits(title, width) }
+
   name = entry.name
   may_clip = List.filled_by(name.size, at => entry.is_shown[at] and not is_required(name, at))
   for kept in reverse counts_that_may_fit(entry, style, may_clip, width) {
@@ -37,15 +39,18 @@ fn counts_that_may_fit(
 ) -> List<Size> {
   require may_clip.size == entry.name.size
 
-  var savings = List<List<Int>>()
+  var savings = List<List<Int>>(), longest: Size = 0
   for at, part in entry.name {
-    if may_clip[at] { savings.push(most_saved(part, style)) }
+    if not may_clip[at] { continue }
+    saved = most_saved(part, style)
+    longest = max(longest, saved.size)
+    savings.push(saved)
   }
 
   // Keeping more can print narrower, by losing a pair of quotes, so this can't be a binary search.
   var counts = List<Size>()
   unclipped = least_label_width(entry.label, style)
-  for kept in least_kept..(savings.map(saved => saved.size).max() else 0) {
+  for kept in least_kept..longest {
     var least = unclipped
     for saved in savings {
       if kept < saved.size { least -= saved[kept] }
@@ -70,6 +75,8 @@ fn most_saved(part: Str, style: Style) -> List<Int> {
 
   var savings: List<Int> = [Int(max(saved, 0))]
   for at, width in widths {
+    invariant saved <= (1 << 49) + 8 * at
+
     saved -= width + widths[widths.size - 1 - at]
     savings.push(Int(max(saved, 0)))
   }

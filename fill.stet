@@ -10,6 +10,8 @@ import ./widths { fits, least_label_width, least_part_width, least_width }
 
 // Returns the title that reveals the longest run of hidden parts and fits, or none if none fits.
 internal fn fill_to_fit(entry: Entry<Text>, style: Style, from: End, width: Int) -> Text? {
+  claim if result is some(title) { fits(title, width) }
+
   for depth in reverse depths_that_may_fit(entry, style, from, width) {
     title = style.format(fill_label(entry, from, depth))
     if fits(title, width) { return title }
@@ -25,8 +27,11 @@ fn depths_that_may_fit(entry: Entry<Text>, style: Style, from: End, width: Int) 
   gap = least_width(style.gap)
 
   // Revealing more can print narrower, by closing a gap, so this can't stop at the first misfit.
-  var depths = List<Size>(), least = least_label_width(entry.label, style)
+  var depths = List<Size>(), least: i128 = least_label_width(entry.label, style)
   for depth in 0..size {
+    // Without this, the sum would keep a guard that a user's release has to prove from our claims.
+    invariant -(1 << 110) - i128(depth) * (1 << 50) <= least <= (1 << 110) + i128(depth) * (1 << 50)
+
     at = from.position(depth, size)
     if entry.is_shown[at] { continue }
     closes_gap = depth + 1 == size or entry.is_shown[from.position(depth + 1, size)]

@@ -7,6 +7,7 @@ pub module
 
 must only panic explicitly
 
+import unicode { display_width }
 import ./entry as entry_module
 import ./label as label_module
 import ./proofs/order { names_are_ordered }
@@ -148,6 +149,10 @@ pub fn Labels.label_of(self, name: [Part]) -> read Label<Part>? {
 
 // Returns where the name is in `entries`, or where it would go.
 fn Labels.position_of(self, name: [Part]) -> Int {
+  claim every at, entry in @entries {
+    if entry.name == name { result == at }
+  }
+
   @entries.partition_point(entry => entry.name[..] < name)
 }
 
@@ -212,14 +217,62 @@ pub fn fit(
   from: End = :last,
   fill: Bool = false,
 ) -> Titles fails BadWidth {
+  claim fails == (width < 1)
+  claim if succeeds { result.all.size == names.size }
+
+  // Two titles are the same only if their names are, and just those titles resolve.
+  claim if succeeds {
+    every j in 0..names.size {
+      every i in 0..j {
+        (result.all[i].text == result.all[j].text) == (names[i] == names[j])
+      }
+    }
+  }
+
+  claim if succeeds {
+    every at, name in names { result.resolve(result.all[at].text) == name[..] }
+  }
+
+  claim if succeeds {
+    every text: Text {
+      result.resolve(text) is none or result.all.any(title => title.text == text)
+    }
+  }
+
+  // A title either fits, or is its name's printed label and is marked too wide.
+  claim if succeeds {
+    every title in result.all { title.is_too_wide == (display_width(title.text) > width) }
+  }
+
+  claim if succeeds and shorten(names, style, is_required, from) returns printed_labels {
+    every at, title in result.all {
+      if title.is_too_wide { title.text == printed_labels[at] }
+    }
+  }
+
   if width < 1 { fail BadWidth { width } }
 
   split_names = names.map(name => style.split(name))
   labels = Labels.new(split_names, is_required, from)
   titles = fit_entries(labels.entries, style, is_required, width, from, fill)
-  Titles.new(names, split_names.map(name => {
-    copy (titles.get(labels.position_of(name)) else panic("every name has a title"))
-  }))
+  positions = split_names.map(name => labels.position_of(name))
+  prove every at, position in positions {
+    0 <= position < titles.size and labels.entries[position].name == split_names[at]
+  }
+
+  prove every j in 0..titles.size {
+    every i in 0..j { labels.entries[i].label != labels.entries[j].label }
+  }
+
+  all = positions.map(position => copy (titles.get(position) else panic("every name has a title")))
+  prove every j in 0..names.size {
+    every i in 0..names.size { (all[i].text == all[j].text) == (names[i] == names[j]) }
+  } by {
+    prove (all[i].text == all[j].text) == (positions[i] == positions[j])
+    prove (positions[i] == positions[j]) == (split_names[i] == split_names[j])
+  }
+
+  Titles.new(names, all)
 }
 
 // Three common choices for `is_required`.

@@ -1,7 +1,7 @@
 // The rules in NOTES.md, as a caller sees them. This file is only here for its proofs.
 
 import ./label { abbreviation }
-import ./labels { End, Entry, Label, Labels, Piece, shorten, sorted_distinct }
+import ./labels { End, Entry, Label, Labels, Piece, Titles, fit, shorten, sorted_distinct }
 import ./rounds { Rounds, leads_to, stands_alone }
 import ./style { Style, only_equal_labels_print_alike, printed_reads_back, tokens }
 
@@ -149,6 +149,21 @@ pub fn shorten_all(names: [Text], style: Style, required: Required<Text>, from: 
   claim terminates
 
   shorten(names, style, (name, at) => required.has((copy name, at)), from)
+}
+
+// And this does the same for `fit`.
+pub fn fit_all(
+  names: [Text],
+  style: Style,
+  required: Required<Text>,
+  width: Int,
+  from: End,
+  fill: Bool,
+) -> Titles {
+  claim never panics
+  claim terminates
+
+  fit(names, style, (name, at) => required.has((copy name, at)), width, from, fill)
 }
 
 // A generic function or rule is proved only for the types that it's used with, or else just for

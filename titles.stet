@@ -2,12 +2,13 @@
 
 must only panic explicitly
 
-import ./clashes { settle_clashes }
+import unicode { display_width }
+import ./clashes { all_differ, settle_clashes }
 import ./clip { clip_to_fit }
 import ./entry { Entry }
 import ./fill { fill_to_fit }
 import ./refine { End }
-import ./style { Style }
+import ./style { Style, only_equal_labels_print_alike, printed, tokens }
 import ./widths { fits }
 
 // A title that's too wide is its name's printed label.
@@ -25,14 +26,32 @@ BadWidth is Shown {
 
 internal fn Titles.new(names: [Text], take all: List<Title>) -> Titles {
   require all.size == names.size
+  claim result.all == old all
+  claim every title in result.all { result.names.has(title.text) }
+  claim every text, name in result.names {
+    any at in 0..names.size { result.all[at].text == text and names[at] == name }
+  }
 
   var owners = Map<Text, Text>()
-  for at, title in all { owners[title.text] = names[at] }
+  for at, title in all {
+    invariant every earlier in all[..at] { owners.has(earlier.text) }
+    invariant every text, name in owners {
+      any earlier in 0..at { all[earlier].text == text and names[earlier] == name }
+    }
+
+    owners[title.text] = names[at]
+  }
+
   Titles { all, names: owners }
 }
 
 // Returns the whole name whose title is exactly this text, or none if no name in the set has it.
-pub fn Titles.resolve(self, title: Str) -> Str? { (try @names.get(title))[..] }
+pub fn Titles.resolve(self, title: Str) -> Str? {
+  claim never panics
+  claim terminates
+
+  (try @names.get(title))[..]
+}
 
 // Returns a different title for each entry.
 internal fn fit_entries(
@@ -43,6 +62,28 @@ internal fn fit_entries(
   from: End,
   fill: Bool,
 ) -> List<Title> {
+  claim result.size == entries.size
+  claim if every j in 0..entries.size {
+    every i in 0..j { entries[i].label != entries[j].label }
+  } {
+    every j in 0..result.size {
+      every i in 0..j { result[i].text != result[j].text }
+    }
+  }
+
+  claim every at, title in result {
+    title.is_too_wide == (display_width(title.text) > width)
+      and if title.is_too_wide { title.text == printed(style, tokens(entries[at].label)) }
+  }
+
+  prove every a in entries {
+    every b in entries {
+      if printed(style, tokens(a.label)) == printed(style, tokens(b.label)) { a.label == b.label }
+    }
+  } by {
+    only_equal_labels_print_alike(style, a.label, b.label)
+  }
+
   labels = entries.map(entry => style.format(entry.label))
   wanted = entries.map(entry => wanted_title(entry, style, is_required, width, from, fill))
   settle_clashes(wanted, labels).map(text => Title { text, is_too_wide: not fits(text, width) })
@@ -57,6 +98,8 @@ fn wanted_title(
   from: End,
   fill: Bool,
 ) -> Text {
+  claim display_width(result) <= width or result == printed(style, tokens(entry.label))
+
   if fill and fill_to_fit(entry, style, from, width) is some(filled) { return filled }
   label = style.format(entry.label)
   if fits(label, width) { return label }

@@ -16,6 +16,9 @@ const emoji = "👍"
 // It's negative for a joiner, which can make one emoji of the two beside it.
 internal type LeastWidth = Int where -4 <= it <= 1 << 48
 
+// A sum of those, with one or two for each of a label's pieces.
+type LeastTotal = i128 where -(1 << 110) <= it <= 1 << 110
+
 internal fn fits(title: Str, width: Int) -> Bool { display_width(title) <= width }
 
 // Returns the fewest columns that this text can add to a title, wherever it goes. That's its width,
@@ -29,11 +32,13 @@ internal fn least_part_width(part: Str, style: Style) -> LeastWidth {
   least_width(style.format_part(part))
 }
 
-internal fn least_label_width(label: Label<Text>, style: Style) -> i128 {
+internal fn least_label_width(label: Label<Text>, style: Style) -> LeastTotal {
   separator = least_width(style.separator)
   gap = least_width(style.gap)
   var least = i128(-separator)
-  for piece in label.pieces {
+  for at, piece in label.pieces {
+    invariant -i128(at + 1) * (1 << 50) <= least <= i128(at + 1) * (1 << 50)
+
     least += separator + if piece is :part(part) { least_part_width(part, style) } else { gap }
   }
 

@@ -31,6 +31,16 @@ pub fn titles(paths: [Text], style: Style) -> List<Text> {
   labels.shorten(paths, style, last_part)
 }
 
+pub fn title_resolves(paths: [Text], style: Style, at: Size) -> Bool {
+  require at < paths.size
+  claim never panics
+  claim terminates
+  claim result
+
+  fitted = labels.fit(paths, style, last_part, 20, fill: true) catch _ { return false }
+  fitted.resolve(fitted.all[at].text) == paths[at][..]
+}
+
 pub fn resolves(names: [List<Step>], name: List<Step>) -> Bool {
   claim never panics
   claim terminates
@@ -50,6 +60,7 @@ pub fn reads_back(label: Label<Text>, style: Style) -> Bool {
 
 fn main() {
   _ = titles(["a/b"], Style("/"))
+  _ = title_resolves(["a/b"], Style("/"), 0)
   _ = resolves([], [])
   _ = reads_back(Label { pieces: [] }, Style("/"))
 }

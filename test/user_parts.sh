@@ -32,6 +32,7 @@ fn main() {
     _ = style.split(text)
     _ = labels.shorten([text], style, first_part)
     _ = labels.shorten([text], style, no_part)
+    _ = labels.fit([text], style, last_part, 20, fill: true).resolve(text)
   }
 }
 END
