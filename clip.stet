@@ -2,9 +2,10 @@
 
 must only panic explicitly
 
-import unicode { display_width, graphemes }
+import unicode { display_width, first_graphemes, grapheme_count, graphemes }
 import ./entry { Entry }
-import ./label { Label, abbreviate }
+import ./label { abbreviate }
+import ./showing { is_clip_of, is_clipped, prints }
 import ./style { Style, doubled_quote, quote }
 import ./widths { fits, least_label_width, least_part_width, least_width }
 
@@ -18,12 +19,16 @@ internal fn clip_to_fit(
   is_required: fn([Text], Int) -> Bool,
   width: Int,
 ) -> Text? {
-  claim if result is some(title) { fits(title, width) }
+  claim if result is some(title) {
+    fits(title, width) and is_clipped(title, entry, style, is_required)
+  }
 
   name = entry.name
   may_clip = List.filled_by(name.size, at => entry.is_shown[at] and not is_required(name, at))
   for kept in reverse counts_that_may_fit(entry, style, may_clip, width) {
-    title = style.format(clip_label(entry, style, may_clip, kept))
+    parts = clip_parts(name, style, may_clip, kept)
+    title = style.format(abbreviate(parts, entry.is_shown))
+    prove prints(title, parts, entry.is_shown, style)
     if fits(title, width) { return title }
   }
 
@@ -84,22 +89,30 @@ fn most_saved(part: Str, style: Style) -> List<Int> {
   savings
 }
 
-fn clip_label(entry: Entry<Text>, style: Style, may_clip: [Bool], kept: Size) -> Label<Text> {
-  require may_clip.size == entry.name.size
+fn clip_parts(name: [Text], style: Style, may_clip: [Bool], kept: Size) -> List<Text> {
+  require may_clip.size == name.size
+  claim result.size == name.size
+  claim every at, part in result {
+    part == name[at] or may_clip[at] and is_clip_of(part, name[at], style.gap)
+  }
 
-  parts = List.filled_by(entry.name.size, at => {
-    if may_clip[at] { clip_part(entry.name[at], style, kept) } else { copy entry.name[at] }
+  List.filled_by(name.size, at => {
+    if may_clip[at] { clip_part(name[at], style, kept) } else { copy name[at] }
   })
-
-  abbreviate(parts, entry.is_shown)
 }
 
 // Returns the part's two ends around a gap mark, or the whole part if that prints no narrower.
 fn clip_part(part: Str, style: Style, kept: Size) -> Text {
-  characters = graphemes(part).list()
-  if characters.size < kept { return part }
+  claim result == part or is_clip_of(result, part, style.gap)
 
-  clipped = characters.first_items(kept).join("") + style.gap + characters.last_items(kept).join("")
+  count = grapheme_count(part)
+  if count < kept { return part }
+
+  head = first_graphemes(part, kept)
+  tail = part.trim_prefix(first_graphemes(part, count - kept))
+  clipped = head + style.gap + tail
+  prove clipped.bytes
+    == part.bytes[..head.size] + style.gap.bytes + part.bytes[part.size - tail.size..]
   is_narrower = display_width(style.format_part(clipped)) < display_width(style.format_part(part))
   if is_narrower { clipped } else { part }
 }

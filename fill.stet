@@ -3,17 +3,20 @@
 must only panic explicitly
 
 import ./entry { Entry }
-import ./label { Label, abbreviate }
+import ./label { abbreviate }
 import ./refine { End }
+import ./showing { is_filled, prints }
 import ./style { Style }
 import ./widths { fits, least_label_width, least_part_width, least_width }
 
 // Returns the title that reveals the longest run of hidden parts and fits, or none if none fits.
 internal fn fill_to_fit(entry: Entry<Text>, style: Style, from: End, width: Int) -> Text? {
-  claim if result is some(title) { fits(title, width) }
+  claim if result is some(title) { fits(title, width) and is_filled(title, entry, style) }
 
   for depth in reverse depths_that_may_fit(entry, style, from, width) {
-    title = style.format(fill_label(entry, from, depth))
+    is_shown = shown_to_depth(entry, from, depth)
+    title = style.format(abbreviate(entry.name, is_shown))
+    prove prints(title, entry.name, is_shown, style)
     if fits(title, width) { return title }
   }
 
@@ -43,8 +46,7 @@ fn depths_that_may_fit(entry: Entry<Text>, style: Style, from: End, width: Int) 
 }
 
 // Reveals every part up to and including the one at this depth.
-fn fill_label(entry: Entry<Text>, from: End, depth: Size) -> Label<Text> {
+fn shown_to_depth(entry: Entry<Text>, from: End, depth: Size) -> List<Bool> {
   size = entry.name.size
-  is_shown = List.filled_by(size, at => entry.is_shown[at] or from.position(at, size) <= depth)
-  abbreviate(entry.name, is_shown)
+  List.filled_by(size, at => entry.is_shown[at] or from.position(at, size) <= depth)
 }

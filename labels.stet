@@ -13,6 +13,7 @@ import ./label as label_module
 import ./proofs/order { names_are_ordered }
 import ./refine as refinement
 import ./rounds { Rounds, leads_to }
+import ./showing { shows_label }
 import ./style as style_module { only_equal_labels_print_alike, printed, tokens }
 import ./titles as titles_module { fit_entries }
 
@@ -247,6 +248,20 @@ pub fn fit(
   claim if succeeds and shorten(names, style, is_required, from) returns printed_labels {
     every at, title in result.all {
       if title.is_too_wide { title.text == printed_labels[at] }
+    }
+  }
+
+  // A title shows every part that the label shows, in order, and a required part shows whole.
+  claim if succeeds and shorten(names, style, is_required, from) returns printed_labels {
+    every at, title in result.all {
+      any entry: Entry<Text> {
+        entry.name == style.split(names[at])
+          and printed(style, tokens(entry.label)) == printed_labels[at]
+          and (every part in 0..entry.name.size {
+            if is_required(entry.name, part) { entry.is_shown[part] }
+          })
+          and shows_label(title.text, entry, style, is_required)
+      }
     }
   }
 

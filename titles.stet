@@ -8,6 +8,7 @@ import ./clip { clip_to_fit }
 import ./entry { Entry }
 import ./fill { fill_to_fit }
 import ./refine { End }
+import ./showing { shows_label }
 import ./style { Style, only_equal_labels_print_alike, printed, tokens }
 import ./widths { fits }
 
@@ -76,6 +77,8 @@ internal fn fit_entries(
       and if title.is_too_wide { title.text == printed(style, tokens(entries[at].label)) }
   }
 
+  claim every at, title in result { shows_label(title.text, entries[at], style, is_required) }
+
   prove every a in entries {
     every b in entries {
       if printed(style, tokens(a.label)) == printed(style, tokens(b.label)) { a.label == b.label }
@@ -99,6 +102,7 @@ fn wanted_title(
   fill: Bool,
 ) -> Text {
   claim display_width(result) <= width or result == printed(style, tokens(entry.label))
+  claim shows_label(result, entry, style, is_required)
 
   if fill and fill_to_fit(entry, style, from, width) is some(filled) { return filled }
   label = style.format(entry.label)

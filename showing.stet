@@ -1,0 +1,56 @@
+// Says, for the proofs, what a title shows of its name. None of this is ever run.
+
+import ./entry { Entry }
+import ./label { Label, abbreviation }
+import ./style { Style, printed, tokens }
+
+// The title shows every part that the label shows, in order, and clips none that's required.
+pub spec fn shows_label(
+  title: [u8],
+  entry: Entry<Text>,
+  style: Style,
+  is_required: fn([Text], Int) -> Bool,
+) -> Bool {
+  title == printed(style, tokens(entry.label))
+    or is_filled(title, entry, style)
+    or is_clipped(title, entry, style, is_required)
+}
+
+// It's the name's own parts, and hides none that the label shows.
+pub spec fn is_filled(title: [u8], entry: Entry<Text>, style: Style) -> Bool {
+  any is_shown: List<Bool> {
+    prints(title, entry.name, is_shown, style) and every at in 0..entry.name.size {
+      if entry.is_shown[at] { is_shown[at] }
+    }
+  }
+}
+
+// It's the label, but a part that isn't required may be clipped.
+pub spec fn is_clipped(
+  title: [u8],
+  entry: Entry<Text>,
+  style: Style,
+  is_required: fn([Text], Int) -> Bool,
+) -> Bool {
+  any parts: List<Text> {
+    prints(title, parts, entry.is_shown, style) and every at, part in entry.name {
+      parts[at] == part
+        or not is_required(entry.name, at) and is_clip_of(parts[at], part, style.gap)
+    }
+  }
+}
+
+// Some of the part's start, the gap mark, and some of its end. This doesn't say how much.
+pub spec fn is_clip_of(clipped: [u8], part: [u8], gap: [u8]) -> Bool {
+  any head in 0..=part.size {
+    any tail in 0..=part.size { clipped == part[..head] + gap + part[tail..] }
+  }
+}
+
+// The title is the shown parts in order, with one gap for each stretch of the others.
+pub spec fn prints(title: [u8], parts: [Text], is_shown: [Bool], style: Style) -> Bool {
+  is_shown.size == parts.size and any label: Label<Text> {
+    identical(label.pieces, abbreviation(parts, is_shown, parts.size))
+      and title == printed(style, tokens(label))
+  }
+}
