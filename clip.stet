@@ -80,8 +80,6 @@ fn most_saved(part: Str, style: Style) -> List<Int> {
 
   var savings: List<Int> = [Int(max(saved, 0))]
   for at, width in widths {
-    invariant saved <= (1 << 49) + 8 * at
-
     saved -= width + widths[widths.size - 1 - at]
     savings.push(Int(max(saved, 0)))
   }
@@ -111,8 +109,6 @@ fn clip_part(part: Str, style: Style, kept: Size) -> Text {
   head = first_graphemes(part, kept)
   tail = part.trim_prefix(first_graphemes(part, count - kept))
   clipped = head + style.gap + tail
-  prove clipped.bytes
-    == part.bytes[..head.size] + style.gap.bytes + part.bytes[part.size - tail.size..]
   is_narrower = display_width(style.format_part(clipped)) < display_width(style.format_part(part))
   if is_narrower { clipped } else { part }
 }

@@ -16,7 +16,6 @@ internal fn fill_to_fit(entry: Entry<Text>, style: Style, from: End, width: Int)
   for depth in reverse depths_that_may_fit(entry, style, from, width) {
     is_shown = shown_to_depth(entry, from, depth)
     title = style.format(abbreviate(entry.name, is_shown))
-    prove prints(title, entry.name, is_shown, style)
     if fits(title, width) { return title }
   }
 

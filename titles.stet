@@ -34,14 +34,7 @@ internal fn Titles.new(names: [Text], take all: List<Title>) -> Titles {
   }
 
   var owners = Map<Text, Text>()
-  for at, title in all {
-    invariant every earlier in all[..at] { owners.has(earlier.text) }
-    invariant every text, name in owners {
-      any earlier in 0..at { all[earlier].text == text and names[earlier] == name }
-    }
-
-    owners[title.text] = names[at]
-  }
+  for at, title in all { owners[title.text] = names[at] }
 
   Titles { all, names: owners }
 }

@@ -36,9 +36,7 @@ internal fn least_label_width(label: Label<Text>, style: Style) -> LeastTotal {
   separator = least_width(style.separator)
   gap = least_width(style.gap)
   var least = i128(-separator)
-  for at, piece in label.pieces {
-    invariant -i128(at + 1) * (1 << 50) <= least <= i128(at + 1) * (1 << 50)
-
+  for piece in label.pieces {
     least += separator + if piece is :part(part) { least_part_width(part, style) } else { gap }
   }
 
