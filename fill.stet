@@ -46,6 +46,8 @@ fn depths_that_may_fit(entry: Entry<Text>, style: Style, from: End, width: Int) 
 
 // Reveals every part up to and including the one at this depth.
 fn shown_to_depth(entry: Entry<Text>, from: End, depth: Size) -> List<Bool> {
+  claim result.size == entry.name.size
+
   size = entry.name.size
   List.filled_by(size, at => entry.is_shown[at] or from.position(at, size) <= depth)
 }
