@@ -1,6 +1,6 @@
 # labels
 
-Finds a short, distinct label for each of a set of paths or other names that have several parts. It hides what the names share, keeps the parts that you require, and resolves each label back to its name. Use it to title an editor's tabs, or to trim the names in a chart's legend.
+Finds a short, distinct label for each of a set of paths or other names that have several parts. It hides what the names share, keeps the parts that you require, and resolves each label back to its name. It can also fit them to a width. Use it to title an editor's tabs, or to trim the names in a chart's legend.
 
 Add it to a Stet program with `stet add DIR you/labels`, where DIR is this folder.
 
@@ -55,6 +55,9 @@ demo/main.stet is a longer program to start from.
 | Call | What it does |
 |-|-|
 | `shorten(texts, style, is_required, from)` | Splits, labels and prints text names, and answers in the order given. |
+| `fit(texts, style, is_required, width, from, fill)` | Does the same, and fits each to a width. It returns a `Titles`, and fails with `BadWidth` if the width is below 1. |
+| `titles.all` | Has each name's title in the order given, with its `text` and `is_too_wide`. |
+| `titles.resolve(text)` | Returns the whole name whose title is exactly this text, or none. |
 | `Labels.new(names, is_required, from)` | Labels a set of names. A repeated name counts once. |
 | `labels.label_of(name)` | Returns the name's label, or none if it isn't in the set. |
 | `labels.resolve(label)` | Returns the name that has exactly this label, or none. |
@@ -95,6 +98,44 @@ In print, a part goes in double quotes if it could be misread, as in `"…"/"a/b
 
 Labeling 200,000 paths takes about 1.5 seconds, and `shorten` takes about 2.5. At worst, a name takes time in proportion to its number of parts times its size in bytes. Two names of 16,000 and 16,001 slashes take 4 seconds, so limit the length of names that come from strangers.
 
+## Fitting titles to a width
+`fit` takes what `shorten` does, and a width in a terminal's columns, where `…` takes one and `東` takes two. With `fill: true`, it also uses spare room to show more of each name.
+
+```stet
+import you/labels { Style, last_part }
+
+fn main() {
+  paths: List<Text> = ["shop/server/src/main.rs", "shop/client/src/main.rs", "shop/client/src/cart.rs"]
+  for width in [20, 17, 16] {
+    titles = labels.fit(paths, Style("/"), last_part, width, fill: true)
+    texts = titles.all.map(title => if title.is_too_wide { "{title.text} (too wide)" } else { title.text })
+    Console.print(texts.join("  "))
+    if titles.resolve("…/se…er/…/main.rs") is some(name) { Console.print("  the first is {name}") }
+  }
+}
+```
+```text
+…/server/src/main.rs  …/client/src/main.rs  …/client/src/cart.rs
+…/se…er/…/main.rs  …/cl…nt/…/main.rs  …/src/cart.rs
+  the first is shop/server/src/main.rs
+…/server/…/main.rs (too wide)  …/client/…/main.rs (too wide)  …/src/cart.rs
+```
+
+Each name takes the first of these that fits, counting separators, gap marks and quotes:
+1. **Filled**, if you asked. It reveals the longest run of its hidden parts that fits, starting from the end that's tried first.
+2. **The label**, as `shorten` prints it.
+3. **Clipped.** Each shown part that isn't required becomes its first k characters, the gap mark and its last k, wherever that prints narrower. k is the largest that fits, and at least 2. An accent stays with its letter.
+
+**A title stays too wide** in two cases, and is then the whole label, with `is_too_wide` set:
+- None of the three fits. A required part is never clipped, so a long file name can cause this.
+- Its label doesn't fit, and another name came out with the same title. All such names go back to their labels, until no two match. At width 16, `backup-monday-full/db.sql` and `backup-friday-full/db.sql` would both be `back…full/db.sql`, so both stay whole.
+
+Resolve a title with the `Titles` that it came from, since `style.parse` would read a clipped part as a whole one.
+
+Fitting 200,000 paths takes 2 to 3 seconds, filled or not, and a name of a million bytes adds about 0.1 to its labeling. The exception is a long name whose width can't be added up piece by piece, because its parts join an emoji beside them, or because a clip runs into a separator of several characters. That can take quadratic time: 10 seconds for 16,000 parts that each end in a zero-width joiner.
+
+Widths come from Stet's `unicode` library, so `stet release` gives any program that imports this package a licenses.txt to ship, for Unicode's tables.
+
 ## What's proved
 For `Labels`, with any names, any choice of required parts and either end:
 - Labeling ends without a panic. Every name gets a label, and resolving it returns that name.
@@ -112,17 +153,24 @@ For `shorten`, with any texts, style, required parts and end:
 - It ends without a panic, and each answer is the printed label of the name in the same position.
 - Two answers are the same exactly when their names are.
 
+For `fit`, with any texts, style, required parts, width and end, filled or not:
+- It ends without a panic, and fails exactly when the width is below 1.
+- Two titles are the same exactly when their names are. Each resolves to the name in the same position, and no other text resolves.
+- A title is marked too wide exactly when `unicode.display_width` says that it's wider than the width, and then it's what `shorten` answers.
+- A title shows every part that the label shows, in order, and each required part whole. Any other part is either whole, or some of its start, the gap mark and some of its end.
+
 ### Where the proofs stop
 - They're checked for five part types: Text, Int, a tuple and two records (proved.stet). Other part types run the same code. Your own `stet prove` repeats only the proofs that your claims rely on, and it can't do that for a record that holds its own type.
 - They take it that `is_required` returns, and that its answer depends only on the name and the position. They also assume the claims of Stet's standard library, and that memory doesn't run out.
 - Your own proof can't rely on `parse` undoing `format`. That rule is proved here, in proved.stet, but isn't one of the claims that your project is given.
 - Whether your own parts print differently is up to their type.
-- Your own function can `claim never panics` of these calls. But a module that says `must not panic` can't call `shorten`, `Labels.new` or `resolve`, since Stet doesn't use this package's claims for that line. `must only panic explicitly` works.
+- Your own function can `claim never panics` of these calls. But a module that says `must not panic` can't call `shorten`, `fit`, `Labels.new` or `labels.resolve`, since Stet doesn't use this package's claims for that line. `must only panic explicitly` works.
 
 No rule rests on a check at run time.
 
 ### What's only tested
 - Which part a name reveals next, and so that shared parts stay hidden, that `from` is obeyed, and how short a label ends up. That's compared with a slow model.
-- `last_part`, `first_part` and `no_part`, and which reason is given for a refused style.
+- Which title a name gets: that it's filled or clipped whenever it should be, how far, and that a clip keeps whole characters. So is the rule that order and repeats make no difference to titles. Both are compared with a slow model, at every width.
+- `last_part`, `first_part` and `no_part`, and which reason is given for a refused style or width.
 - The examples on this page, which test/readme.sh releases and runs, and large sets, which test/large.stet runs. It prints their times, and sets no limit on them.
 - That your own project can be proved and released. test/user_parts.sh tries one that has no claims. slow/user_claims.sh tries one that relies on ours, and has to be run by hand after a change to the proofs.
