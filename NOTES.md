@@ -1,7 +1,7 @@
 # Notes
 
 ## Open questions
-- **Should a clip have to hide something?** The ticket only asks that it print narrower, and that's what's built. So a part that loses its quotes by being clipped is clipped even if its two ends meet: with the separator `abcabc`, `"xabc"` can become `xa…bc`. The alternative is to leave a part of 2k characters or fewer whole.
+- **What should names get if only their end marks tell them apart?** The ticket leaves every end mark off, but then `f` and `a/f`, whose labels are `f` and `…/f`, would both be `f`. Rules 9 and 11 forbid that, so just those names keep their marks. The alternative is to reveal more of them, as in `a/f`, which would no longer be the label.
 
 ## Rules that must always hold
 1. Two different names never get the same label, even when one is the tail of the other.
@@ -15,8 +15,9 @@
 9. `shorten` answers in the order that I asked, and two answers are the same only if my names were.
 10. No names, and no text that I ask it to parse, make the package panic or run forever. Nor does any width.
 11. Different names never share a title, and each title resolves back to its name.
-12. A title either fits, or is exactly the printed label and is marked too wide.
+12. A title is marked too wide exactly when its text is wider than the width, and then it's what `shorten` answers with the same `trim_ends`.
 13. A title shows every part that the label shows, in order, and a required part is never clipped.
+14. When I shorten names, `trim_ends` never takes away a part, or a gap between two parts.
 
 ## Other rules
 - A name may have no parts. Its label has no pieces and prints as nothing, so a label that's one empty part prints as `""`.
@@ -29,3 +30,7 @@
 - A title is the first of these that fits: the label filled with its hidden parts (if I asked), the label, and the label with its parts clipped. Names that come out with the same title all go back to their labels, until no two match.
 - Filling takes the longest run that fits, and clipping the largest k, even if a shorter run or a smaller k doesn't fit. A part of fewer than k characters stays whole.
 - Width is measured on the whole title, as Stet's `unicode.display_width` does. A joined emoji takes two columns, and a control character takes none, even a tab.
+- A clip only has to print narrower, even if it hides nothing and just loses its quotes.
+- `trim_ends` is off unless I ask. It leaves off a gap at either end of an answer or a title, with its separator, and what's left is quoted and measured as it prints. A gap between two parts stays even if one is empty, and so does a part that looks like the gap mark.
+- Different names whose labels would print the same without their end marks all keep those marks, at both ends. The set's other names still lose theirs.
+- For titles, the label is what `shorten` answers with the same `trim_ends`. So a label that keeps its end marks keeps them when it's clipped too. With `trim_ends`, a filled title never has any.
