@@ -8,6 +8,7 @@ pub module
 must only panic explicitly
 
 import unicode { display_width }
+import ./ends { print_labels }
 import ./entry as entry_module
 import ./label as label_module
 import ./proofs/order { names_are_ordered }
@@ -172,12 +173,14 @@ pub fn Labels.resolve(self, label: Label<Part>) -> [Part]? {
 }
 
 // Does the whole job for names that are text. It splits each one at the style's separator, and
-// returns the printed labels in the order of `names`.
+// returns the printed labels in the order of `names`. With `trim_ends`, it leaves off a gap at the
+// start or the end of each, unless that would give different names the same answer.
 pub fn shorten(
   names: [Text],
   style: Style,
   is_required: fn([Text], Int) -> Bool,
   from: End = :last,
+  trim_ends: Bool = false,
 ) -> List<Text> {
   claim result.size == names.size
 
@@ -195,6 +198,15 @@ pub fn shorten(
 
   split_names = names.map(name => style.split(name))
   labels = Labels.new(split_names, is_required, from)
+
+  // This would work without `trim_ends` too, but its extra copy of each answer is slower.
+  if trim_ends {
+    answers = print_labels(labels.entries, style, trim_ends)
+    return split_names.map(name => {
+      copy (answers.get(labels.position_of(name)) else panic("every name has a label"))
+    })
+  }
+
   prove every a in labels.entries {
     every b in labels.entries {
       if printed(style, tokens(a.label)) == printed(style, tokens(b.label)) { a.label == b.label }

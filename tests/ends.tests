@@ -1,0 +1,97 @@
+// Examples of leaving the gap marks off the ends.
+
+import labels { End, Label, Piece, Style, first_part, last_part, no_part, shorten }
+
+const shop: List<Text> = [
+  "shop/server/src/main.rs",
+  "shop/client/src/main.rs",
+  "shop/client/src/cart.rs",
+]
+
+const metrics: List<Text> = [
+  "prod.eu.checkout.latency.p99",
+  "prod.us.checkout.latency.p99",
+  "prod.us.search.errors.count",
+]
+
+fn shortened(paths: [Text]) -> List<Text> { shorten(paths, Style("/"), last_part, trim_ends: true) }
+
+fn both_ends(name: [Text], at: Int) -> Bool { first_part(name, at) or last_part(name, at) }
+
+test "a gap at the start is left off, and a repeated name doesn't clash with itself" {
+  expect shortened(shop + shop[..1])
+    == ["server/…/main.rs", "client/…/main.rs", "cart.rs", "server/…/main.rs"]
+  expect shortened(["a/f", "a/f"]) == ["f", "f"]
+  expect shortened([]).is_empty()
+}
+
+test "the end marks stay unless I ask" {
+  expect shorten(shop, Style("/"), last_part)
+    == ["…/server/…/main.rs", "…/client/…/main.rs", "…/cart.rs"]
+}
+
+test "a gap at the end is left off too" {
+  expect shorten(metrics, Style(".", "*"), no_part, :first, trim_ends: true)
+    == ["eu", "us.checkout", "us.search"]
+}
+
+test "what's left is quoted as usual, and a part that looks like the gap mark stays" {
+  expect shortened(["shop/docs/", "shop/…", "shop/…notes", "Makefile"])
+    == [`""`, `"…"`, "…notes", "Makefile"]
+}
+
+test "a gap between two parts stays, even if one is empty" {
+  expect shorten(["/etc/ssh/config", "shop/src/cart.rs"], Style("/"), both_ends, trim_ends: true)
+    == ["/…/config", "shop/…/cart.rs"]
+  expect shorten(["shop/docs/"], Style("/"), both_ends, trim_ends: true) == ["shop/…/"]
+}
+
+test "names that differ only in their end marks keep them, and the others don't" {
+  expect shortened(["main.rs", "src/main.rs", "src/cart.rs"]) == ["main.rs", "…/main.rs", "cart.rs"]
+  expect shortened(["", "/"]) == [`""`, "…/"]
+
+  paths: List<Text> = ["a/X", "X/a", "a/X/a", "a/Y/a"]
+  expect shorten(paths, Style("/"), (name, at) => name[at] != "a", trim_ends: true)
+    == ["…/X", "X/…", "…/X/…", "Y"]
+}
+
+// Follows the ticket's words: a gap stays only between two parts.
+fn inner_pieces(pieces: [Piece<Text>]) -> List<Piece<Text>> {
+  positions = List.filled_by(pieces.size, at => at).filter(at => {
+    pieces[..at + 1].any(piece => piece is :part(_))
+      and pieces[at..].any(piece => piece is :part(_))
+  })
+
+  positions.map(at => copy pieces[at])
+}
+
+// With so few parts, labels often differ only in their end marks.
+table Word | text: Str {
+  letter   | "a"
+  empty    | ""
+  gap      | "*"
+  half     | ":"
+}
+
+type Position = Int where 0 <= it <= 3
+
+test "each answer loses just its end marks, unless another name's would then be the same" (
+  spellings: List<List<Word>>,
+  required: Set<Position>,
+  from: End,
+) {
+  style = Style("::", "*")
+  names: List<Text> = spellings.map(words => words.map(word => word.text).join("::"))
+  marked = shorten(names, style, (_, at) => required.any(other => other == at), from)
+  wanted =
+    marked.map(text => style.format(Label { pieces: inner_pieces(style.parse(text).pieces) }))
+
+  answers = shorten(names, style, (_, at) => required.any(other => other == at), from, true)
+  expect answers.size == names.size
+  expect Set.of(answers).size == Set.of(names).size
+  for at, answer in answers {
+    rivals = List.filled_by(names.size, other => other).filter(other => names[other] != names[at])
+    clashes = rivals.any(other => wanted[other] == wanted[at])
+    expect answer == if clashes { marked[at] } else { wanted[at] }
+  }
+}
