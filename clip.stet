@@ -3,6 +3,7 @@
 must only panic explicitly
 
 import unicode { display_width, first_graphemes, grapheme_count, graphemes }
+import ./ends { print_label, trimmed }
 import ./entry { Entry }
 import ./label { abbreviate }
 import ./showing { is_clip_of, is_clipped, prints }
@@ -18,6 +19,7 @@ internal fn clip_to_fit(
   style: Style,
   is_required: fn([Text], Int) -> Bool,
   width: Int,
+  trim_ends: Bool,
 ) -> Text? {
   claim if result is some(title) {
     fits(title, width) and is_clipped(title, entry, style, is_required)
@@ -25,9 +27,9 @@ internal fn clip_to_fit(
 
   name = entry.name
   may_clip = List.filled_by(name.size, at => entry.is_shown[at] and not is_required(name, at))
-  for kept in reverse counts_that_may_fit(entry, style, may_clip, width) {
+  for kept in reverse counts_that_may_fit(entry, style, may_clip, width, trim_ends) {
     parts = clip_parts(name, style, may_clip, kept)
-    title = style.format(abbreviate(parts, entry.is_shown))
+    title = print_label(abbreviate(parts, entry.is_shown), style, trim_ends)
     prove prints(title, parts, entry.is_shown, style)
     if fits(title, width) { return title }
   }
@@ -41,6 +43,7 @@ fn counts_that_may_fit(
   style: Style,
   may_clip: [Bool],
   width: Int,
+  trim_ends: Bool,
 ) -> List<Size> {
   require may_clip.size == entry.name.size
 
@@ -54,7 +57,12 @@ fn counts_that_may_fit(
 
   // Keeping more can print narrower, by losing a pair of quotes, so this can't be a binary search.
   var counts = List<Size>()
-  unclipped = least_label_width(entry.label, style)
+  unclipped = if trim_ends {
+    least_label_width(trimmed(entry.label), style)
+  } else {
+    least_label_width(entry.label, style)
+  }
+
   for kept in least_kept..longest {
     var least = unclipped
     for saved in savings {

@@ -18,6 +18,10 @@ internal fn print_labels(entries: [Entry<Text>], style: Style, trim_ends: Bool) 
   settle_clashes(entries.map(entry => style.format(trimmed(entry.label))), marked)
 }
 
+internal fn print_label(label: Label<Text>, style: Style, trim_ends: Bool) -> Text {
+  if trim_ends { style.format(trimmed(label)) } else { style.format(label) }
+}
+
 // Returns the label without a gap at its start or its end.
 internal fn trimmed(label: Label<Text>) -> Label<Text> {
   var pieces = label.pieces[..]

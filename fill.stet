@@ -2,6 +2,7 @@
 
 must only panic explicitly
 
+import ./ends { print_label }
 import ./entry { Entry }
 import ./label { abbreviate }
 import ./refine { End }
@@ -10,12 +11,18 @@ import ./style { Style }
 import ./widths { fits, least_label_width, least_part_width, least_width }
 
 // Returns the title that reveals the longest run of hidden parts and fits, or none if none fits.
-internal fn fill_to_fit(entry: Entry<Text>, style: Style, from: End, width: Int) -> Text? {
+internal fn fill_to_fit(
+  entry: Entry<Text>,
+  style: Style,
+  from: End,
+  width: Int,
+  trim_ends: Bool,
+) -> Text? {
   claim if result is some(title) { fits(title, width) and is_filled(title, entry, style) }
 
-  for depth in reverse depths_that_may_fit(entry, style, from, width) {
+  for depth in reverse depths_that_may_fit(entry, style, from, width, trim_ends) {
     is_shown = shown_to_depth(entry, from, depth)
-    title = style.format(abbreviate(entry.name, is_shown))
+    title = print_label(abbreviate(entry.name, is_shown), style, trim_ends)
     if fits(title, width) { return title }
   }
 
@@ -23,7 +30,13 @@ internal fn fill_to_fit(entry: Entry<Text>, style: Style, from: End, width: Int)
 }
 
 // Returns the depths of the hidden parts at which a run might end and still fit, nearest first.
-fn depths_that_may_fit(entry: Entry<Text>, style: Style, from: End, width: Int) -> List<Size> {
+fn depths_that_may_fit(
+  entry: Entry<Text>,
+  style: Style,
+  from: End,
+  width: Int,
+  trim_ends: Bool,
+) -> List<Size> {
   size = entry.name.size
   separator = least_width(style.separator)
   gap = least_width(style.gap)
@@ -38,7 +51,11 @@ fn depths_that_may_fit(entry: Entry<Text>, style: Style, from: End, width: Int) 
     if entry.is_shown[at] { continue }
     closes_gap = depth + 1 == size or entry.is_shown[from.position(depth + 1, size)]
     least += least_part_width(entry.name[at], style) + if closes_gap { -gap } else { separator }
-    if least <= width { depths.push(depth) }
+
+    // A run starts at the near end, so only the far end can still have a gap to leave off.
+    trims_gap = trim_ends and depth + 1 < size and not entry.is_shown[from.position(size - 1, size)]
+    left_off = if trims_gap { gap + separator } else { 0 }
+    if least - left_off <= width { depths.push(depth) }
   }
 
   depths

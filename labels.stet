@@ -221,7 +221,7 @@ pub fn shorten(
 }
 
 // Like `shorten`, but it fits each label to `width` columns of a terminal, if it can. With `fill`,
-// it uses any spare room to reveal more parts.
+// it uses any spare room to reveal more parts. With `trim_ends`, the end marks take no room.
 pub fn fit(
   names: [Text],
   style: Style,
@@ -229,6 +229,7 @@ pub fn fit(
   width: Int,
   from: End = :last,
   fill: Bool = false,
+  trim_ends: Bool = false,
 ) -> Titles fails BadWidth {
   claim fails == (width < 1)
   claim if succeeds { result.all.size == names.size }
@@ -281,7 +282,7 @@ pub fn fit(
 
   split_names = names.map(name => style.split(name))
   labels = Labels.new(split_names, is_required, from)
-  titles = fit_entries(labels.entries, style, is_required, width, from, fill)
+  titles = fit_entries(labels.entries, style, is_required, width, from, fill, trim_ends)
   positions = split_names.map(name => labels.position_of(name))
   prove every at, position in positions {
     0 <= position < titles.size and labels.entries[position].name == split_names[at]

@@ -144,11 +144,17 @@ pub proof fn printed_labels_read_back(style: Style, label: Label<Text>) {
 }
 
 // This has `shorten`'s own claims proved for any choice of required parts.
-pub fn shorten_all(names: [Text], style: Style, required: Required<Text>, from: End) -> List<Text> {
+pub fn shorten_all(
+  names: [Text],
+  style: Style,
+  required: Required<Text>,
+  from: End,
+  trim_ends: Bool,
+) -> List<Text> {
   claim never panics
   claim terminates
 
-  shorten(names, style, (name, at) => required.has((copy name, at)), from)
+  shorten(names, style, (name, at) => required.has((copy name, at)), from, trim_ends)
 }
 
 // And this does the same for `fit`.
@@ -159,11 +165,12 @@ pub fn fit_all(
   width: Int,
   from: End,
   fill: Bool,
+  trim_ends: Bool,
 ) -> Titles {
   claim never panics
   claim terminates
 
-  fit(names, style, (name, at) => required.has((copy name, at)), width, from, fill)
+  fit(names, style, (name, at) => required.has((copy name, at)), width, from, fill, trim_ends)
 }
 
 // A generic function or rule is proved only for the types that it's used with, or else just for

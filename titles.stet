@@ -5,6 +5,7 @@ must only panic explicitly
 import unicode { display_width }
 import ./clashes { all_differ, settle_clashes }
 import ./clip { clip_to_fit }
+import ./ends { print_labels }
 import ./entry { Entry }
 import ./fill { fill_to_fit }
 import ./refine { End }
@@ -55,6 +56,7 @@ internal fn fit_entries(
   width: Int,
   from: End,
   fill: Bool,
+  trim_ends: Bool,
 ) -> List<Title> {
   claim result.size == entries.size
   claim if every j in 0..entries.size {
@@ -80,25 +82,33 @@ internal fn fit_entries(
     only_equal_labels_print_alike(style, a.label, b.label)
   }
 
-  labels = entries.map(entry => style.format(entry.label))
-  wanted = entries.map(entry => wanted_title(entry, style, is_required, width, from, fill))
+  labels = print_labels(entries, style, trim_ends)
+  wanted = List.filled_by(entries.size, at => {
+    wanted_title(entries[at], labels[at], style, is_required, width, from, fill, trim_ends)
+  })
+
   settle_clashes(wanted, labels).map(text => Title { text, is_too_wide: not fits(text, width) })
 }
 
-// Returns the title that a name gets unless it clashes with another's.
+// Returns the title that a name gets unless it clashes with another's. `label` is what `shorten`
+// answers for it.
 fn wanted_title(
   entry: Entry<Text>,
+  label: Str,
   style: Style,
   is_required: fn([Text], Int) -> Bool,
   width: Int,
   from: End,
   fill: Bool,
+  trim_ends: Bool,
 ) -> Text {
-  claim display_width(result) <= width or result == printed(style, tokens(entry.label))
+  claim display_width(result) <= width or result == label
   claim shows_label(result, entry, style, is_required)
 
-  if fill and fill_to_fit(entry, style, from, width) is some(filled) { return filled }
-  label = style.format(entry.label)
+  if fill and fill_to_fit(entry, style, from, width, trim_ends) is some(filled) { return filled }
   if fits(label, width) { return label }
-  clip_to_fit(entry, style, is_required, width) else label
+
+  // A label that had to keep its end marks would clash again if it were clipped without them.
+  is_trimmed = trim_ends and label != style.format(entry.label)
+  clip_to_fit(entry, style, is_required, width, is_trimmed) else label
 }

@@ -1,6 +1,6 @@
 // Examples of leaving the gap marks off the ends.
 
-import labels { End, Label, Piece, Style, first_part, last_part, no_part, shorten }
+import labels { End, Label, Piece, Style, Titles, first_part, fit, last_part, no_part, shorten }
 
 const shop: List<Text> = [
   "shop/server/src/main.rs",
@@ -53,6 +53,60 @@ test "names that differ only in their end marks keep them, and the others don't"
   paths: List<Text> = ["a/X", "X/a", "a/X/a", "a/Y/a"]
   expect shorten(paths, Style("/"), (name, at) => name[at] != "a", trim_ends: true)
     == ["…/X", "X/…", "…/X/…", "Y"]
+}
+
+fn spelled(titles: Titles) -> List<Text> {
+  titles.all.map(title => if title.is_too_wide { "{title.text} (too wide)" } else { title.text })
+}
+
+fn fitted(paths: [Text], width: Int, fill: Bool = false) -> List<Text> {
+  spelled(fit(paths, Style("/"), last_part, width, fill: fill, trim_ends: true))
+}
+
+test "a title is measured without its end marks, and resolves by its exact text" {
+  titles = fit(shop, Style("/"), last_part, 16, trim_ends: true)
+  expect spelled(titles) == ["server/…/main.rs", "client/…/main.rs", "cart.rs"]
+  expect titles.resolve("cart.rs") == "shop/client/src/cart.rs"
+  expect titles.resolve("…/cart.rs") is none
+}
+
+test "clipping gets the room that the marks took, and a title that's too wide has none either" {
+  expect fitted(shop, 15) == ["se…er/…/main.rs", "cl…nt/…/main.rs", "cart.rs"]
+  expect fitted(shop, 14)
+    == ["server/…/main.rs (too wide)", "client/…/main.rs (too wide)", "cart.rs"]
+}
+
+test "filling gets that room too, from either end" {
+  expect fitted(shop, 18, fill: true)
+    == ["server/src/main.rs", "client/src/main.rs", "client/src/cart.rs"]
+  expect fitted(shop, 17, fill: true) == ["server/…/main.rs", "client/…/main.rs", "src/cart.rs"]
+  expect spelled(fit(metrics, Style(".", "*"), no_part, 16, :first, fill: true, trim_ends: true))
+    == ["prod.eu.checkout", "prod.us.checkout", "prod.us.search"]
+}
+
+test "a lone empty part is measured with its quotes" {
+  expect fitted(["shop/docs/"], 2) == [`""`]
+  expect fitted(["shop/docs/"], 1) == [`"" (too wide)`]
+}
+
+test "a label that keeps its end marks is measured and clipped with them, but filled without" {
+  paths: List<Text> = ["server/main.rs", "shop/server/main.rs", "client/main.rs"]
+  expect fitted(paths, 16) == ["server/main.rs", "…/server/main.rs", "client/main.rs"]
+  expect fitted(paths, 15) == ["server/main.rs", "…/se…er/main.rs", "client/main.rs"]
+  expect fitted(paths, 13) == ["se…er/main.rs", "…/server/main.rs (too wide)", "cl…nt/main.rs"]
+  expect fitted(["f", "a/b/f"], 3, fill: true) == ["f", "b/f"]
+}
+
+fn first_or_third(name: [Text], at: Int) -> Bool {
+  at == if name.size < 3 { 0 } else { 2 }
+}
+
+test "names that fill alike without their end marks go back to their labels" {
+  // The labels are "b/…" and "…/f", and both would fill to "b/f".
+  paths: List<Text> = ["b/f", "a/b/f"]
+  titles = fit(paths, Style("/"), first_or_third, 3, fill: true, trim_ends: true)
+  expect spelled(titles) == ["b", "f"]
+  expect titles.resolve("b/f") is none
 }
 
 // Follows the ticket's words: a gap stays only between two parts.

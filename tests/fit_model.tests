@@ -15,15 +15,16 @@ fn Required.covers(self, name: [Text], at: Int) -> Bool {
   }
 }
 
-type Request { style: Style, required: Required, from: End, fill: Bool }
+type Request { style: Style, required: Required, from: End, fill: Bool, trim_ends: Bool }
 
 // Takes a name's parts, with none for each that's hidden.
-fn Request.print(self, parts: [Text?]) -> Text {
+fn Request.print(self, parts: [Text?], trim_ends: Bool = false) -> Text {
   var pieces = List<Piece<Text>>()
-  for part in parts {
+  for at, part in parts {
+    is_between = parts[..at].any(p => p is not none) and parts[at..].any(p => p is not none)
     if part is some(text) {
       pieces.push(:part(text))
-    } else if pieces.last() is not some(:gap) {
+    } else if pieces.last() is not some(:gap) and (is_between or not trim_ends) {
       pieces.push(:gap)
     }
   }
@@ -39,25 +40,26 @@ fn Request.clip(self, part: Text, k: Int) -> Text {
 }
 
 // Lists every title that a name could have, in the order that the ticket prefers them.
-fn Request.choices(self, entry: Entry<Text>) -> List<Text> {
+fn Request.choices(self, entry: Entry<Text>, label: Text) -> List<Text> {
   name = entry.name
   positions = List.filled_by(name.size, at => at)
   shown: List<Text?> = positions.map(at => if entry.is_shown[at] { some(name[at]) } else { none })
 
-  var choices: List<Text> = [@print(shown)], filled = copy shown
+  var choices: List<Text> = [label], filled = copy shown
   for at in if @from is :first { positions } else { positions.reversed() } {
     if @fill and filled[at] is none {
       filled[at] = name[at]
-      choices.insert(0, @print(filled))
+      choices.insert(0, @print(filled, @trim_ends))
     }
   }
 
+  is_trimmed = @trim_ends and label == @print(shown, trim_ends: true)
   for k in reverse 2..name.sum(part => part.size) + 2 {
     clipped = positions.map(at => {
       shown[at].map(part => if @required.covers(name, at) { part } else { @clip(part, k) })
     })
 
-    choices.push(@print(clipped))
+    choices.push(@print(clipped, is_trimmed))
   }
 
   choices
@@ -82,17 +84,18 @@ fn Request.check(self, names: [Text]) {
   distinct = Set.of(names).keys()
   found =
     Labels.new(names.map(name => @style.split(name)), (n, at) => @required.covers(n, at), @from)
-  choices = distinct.map(name => {
-    @choices(found.entries.first_where(e => e.name == @style.split(name)) else panic("no entry"))
+  labels = shorten(distinct, @style, (name, at) => @required.covers(name, at), @from, @trim_ends)
+  choices = List.filled_by(distinct.size, index => {
+    name = @style.split(distinct[index])
+    @choices(found.entries.first_where(e => e.name == name) else panic("no entry"), labels[index])
   })
 
-  labels = shorten(distinct, @style, (name, at) => @required.covers(name, at), @from)
   widest = choices.flat_map(texts => texts.map(display_width)).max() else 0
 
   // The model sees each name once, and `fit` sees them in another order, with repeats.
   asked = names.reversed() + names.first_items(2)
   for width in 1..=widest + 1 {
-    titles = fit(asked, @style, (name, at) => @required.covers(name, at), width, @from, @fill)
+    titles = fit(asked, @style, (n, at) => @required.covers(n, at), width, @from, @fill, @trim_ends)
     expected = model(choices, labels, width)
     expect titles.all.size == asked.size
     for at, title in titles.all {
@@ -154,7 +157,9 @@ test "awkward names get the model's titles" (seed: u32, required: Required, from
       List.filled_by(1 + rng.below(5), _ => words[rng.below(words.size)]).join(separator)
     })
 
-    Request { style: Style(separator, gap), required, from, fill }.check(names)
+    for trim_ends in [false, true] {
+      Request { style: Style(separator, gap), required, from, fill, trim_ends }.check(names)
+    }
   }
 }
 
@@ -168,7 +173,11 @@ test "any short names get the model's titles" (
   from: End,
   fill: Bool,
 ) {
-  Request { style: Style("/"), required, from, fill }.check(names.map(name => copy name))
+  for trim_ends in [false, true] {
+    Request { style: Style("/"), required, from, fill, trim_ends }.check(
+      names.map(name => copy name)
+    )
+  }
 }
 
 test "every set of names whose clips and labels can match gets the model's titles" {
@@ -178,10 +187,27 @@ test "every set of names whose clips and labels can match gets the model's title
     required: each(Required.all),
     from: each(End.all),
     fill: each(false, true),
+    trim_ends: each(false, true),
   }
 
   for chosen in 1..1 << parts.size {
     positions = List.filled_by(parts.size, at => at).filter(at => ((chosen >> at) & 1) == 1)
     request.check(positions.map(at => "{parts[at]}/f"))
+  }
+}
+
+test "every set of names that are each other's heads and tails gets the model's titles" {
+  names: List<Text> = ["abcdefg/f", "x/abcdefg/f", "y/x/abcdefg/f", "abcdefg", "abcdefg/f/x", "x/f"]
+  request = Request {
+    style: Style("/"),
+    required: each(Required.all),
+    from: each(End.all),
+    fill: each(false, true),
+    trim_ends: true,
+  }
+
+  for chosen in 1..1 << names.size {
+    positions = List.filled_by(names.size, at => at).filter(at => ((chosen >> at) & 1) == 1)
+    request.check(positions.map(at => copy names[at]))
   }
 }
