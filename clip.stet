@@ -22,7 +22,7 @@ internal fn clip_to_fit(
   trim_ends: Bool,
 ) -> Text? {
   claim if result is some(title) {
-    fits(title, width) and is_clipped(title, entry, style, is_required)
+    fits(title, width) and is_clipped(title, entry, style, is_required, trim_ends)
   }
 
   name = entry.name
@@ -30,7 +30,7 @@ internal fn clip_to_fit(
   for kept in reverse counts_that_may_fit(entry, style, may_clip, width, trim_ends) {
     parts = clip_parts(name, style, may_clip, kept)
     title = print_label(abbreviate(parts, entry.is_shown), style, trim_ends)
-    prove prints(title, parts, entry.is_shown, style)
+    prove prints(title, parts, entry.is_shown, style, trim_ends)
     if fits(title, width) { return title }
   }
 

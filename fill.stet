@@ -18,7 +18,9 @@ internal fn fill_to_fit(
   width: Int,
   trim_ends: Bool,
 ) -> Text? {
-  claim if result is some(title) { fits(title, width) and is_filled(title, entry, style) }
+  claim if result is some(title) {
+    fits(title, width) and is_filled(title, entry, style, trim_ends)
+  }
 
   for depth in reverse depths_that_may_fit(entry, style, from, width, trim_ends) {
     is_shown = shown_to_depth(entry, from, depth)

@@ -8,7 +8,7 @@ pub module
 must only panic explicitly
 
 import unicode { display_width }
-import ./ends { print_labels }
+import ./ends { is_print_of, print_labels, printed_trimmed }
 import ./entry as entry_module
 import ./label as label_module
 import ./proofs/order { names_are_ordered }
@@ -185,9 +185,31 @@ pub fn shorten(
   claim result.size == names.size
 
   // Each answer is the label of the name that's in the same position.
-  claim if Labels.new(names.map(name => style.split(name)), is_required, from) returns labels {
+  claim if not trim_ends
+      and Labels.new(names.map(name => style.split(name)), is_required, from) returns labels {
     every at, name in names {
       labels.label_of(style.split(name)) is some(label) and result[at] == style.format(label)
+    }
+  }
+
+  // With `trim_ends`, it's either that, or that without its end marks.
+  claim if trim_ends
+      and Labels.new(names.map(name => style.split(name)), is_required, from) returns labels {
+    every at, name in names {
+      labels.label_of(style.split(name)) is some(label)
+        and is_print_of(result[at], label, style, trim_ends)
+    }
+  }
+
+  // An answer keeps its end marks only if another name's would be the same without them.
+  claim if trim_ends
+      and Labels.new(names.map(name => style.split(name)), is_required, from) returns labels {
+    every at, name in names {
+      labels.label_of(style.split(name)) is some(label)
+        and (result[at] == printed_trimmed(style, label) or any other in labels.entries {
+          other.name != style.split(name)
+            and printed_trimmed(style, other.label) == printed_trimmed(style, label)
+        })
     }
   }
 
@@ -201,7 +223,16 @@ pub fn shorten(
 
   // This would work without `trim_ends` too, but its extra copy of each answer is slower.
   if trim_ends {
+    prove every j in 0..labels.entries.size {
+      every i in 0..j { labels.entries[i].label != labels.entries[j].label }
+    }
+
     answers = print_labels(labels.entries, style, trim_ends)
+    prove every name in split_names {
+      0 <= labels.position_of(name) < answers.size
+        and labels.entries[labels.position_of(name)].name == name
+    }
+
     return split_names.map(name => {
       copy (answers.get(labels.position_of(name)) else panic("every name has a label"))
     })
@@ -253,12 +284,12 @@ pub fn fit(
     }
   }
 
-  // A title either fits, or is its name's printed label and is marked too wide.
+  // A title either fits, or is what `shorten` answers and is marked too wide.
   claim if succeeds {
     every title in result.all { title.is_too_wide == (display_width(title.text) > width) }
   }
 
-  claim if succeeds and shorten(names, style, is_required, from) returns printed_labels {
+  claim if succeeds and shorten(names, style, is_required, from, trim_ends) returns printed_labels {
     every at, title in result.all {
       if title.is_too_wide { title.text == printed_labels[at] }
     }
@@ -273,7 +304,7 @@ pub fn fit(
           and (every part in 0..entry.name.size {
             if is_required(entry.name, part) { entry.is_shown[part] }
           })
-          and shows_label(title.text, entry, style, is_required)
+          and shows_label(title.text, entry, style, is_required, trim_ends)
       }
     }
   }

@@ -1,9 +1,10 @@
 // The rules in NOTES.md, as a caller sees them. This file is only here for its proofs.
 
+import ./ends { without_end_gaps }
 import ./label { abbreviation }
 import ./labels { End, Entry, Label, Labels, Piece, Titles, fit, shorten, sorted_distinct }
 import ./rounds { Rounds, leads_to, stands_alone }
-import ./style { Style, only_equal_labels_print_alike, printed_reads_back, tokens }
+import ./style { Style, only_equal_labels_print_alike, printed_reads_back, read_label, tokens }
 
 // A generic function is proved only for the functions that it's given. Any choice of required parts
 // can be written as a table of names and positions, so this one stands for them all.
@@ -171,6 +172,32 @@ pub fn fit_all(
   claim terminates
 
   fit(names, style, (name, at) => required.has((copy name, at)), width, from, fill, trim_ends)
+}
+
+// `trim_ends` takes away nothing but a gap at the very start, and one at the very end.
+pub proof fn trimming_keeps_parts_and_the_gaps_between(
+  names: [Text],
+  style: Style,
+  required: Required<Text>,
+  from: End,
+  at: Size,
+) {
+  require at < names.size
+  claim if shorten_all(names, style, required, from, false) returns marked
+      and shorten_all(names, style, required, from, true) returns answers {
+    read_label(style, marked[at]) returns before
+      and read_label(style, answers[at]) returns after
+      and (before == after
+        or before == [:gap] + after
+        or before == after + [:gap]
+        or before == [:gap] + after + [:gap])
+  }
+
+  if label_all(names.map(name => style.split(name)), required, from) returns found
+      and found.label_of(style.split(names[at])) is some(label) {
+    printed_reads_back(style, tokens(label))
+    printed_reads_back(style, without_end_gaps(tokens(label)))
+  }
 }
 
 // A generic function or rule is proved only for the types that it's used with, or else just for

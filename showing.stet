@@ -1,8 +1,9 @@
 // Says, for the proofs, what a title shows of its name. None of this is ever run.
 
+import ./ends { is_print_of }
 import ./entry { Entry }
 import ./label { Label, abbreviation }
-import ./style { Style, printed, tokens }
+import ./style { Style }
 
 // The title shows every part that the label shows, in order, and clips none that's required.
 pub spec fn shows_label(
@@ -10,16 +11,17 @@ pub spec fn shows_label(
   entry: Entry<Text>,
   style: Style,
   is_required: fn([Text], Int) -> Bool,
+  trim_ends: Bool,
 ) -> Bool {
-  title == printed(style, tokens(entry.label))
-    or is_filled(title, entry, style)
-    or is_clipped(title, entry, style, is_required)
+  is_print_of(title, entry.label, style, trim_ends)
+    or is_filled(title, entry, style, trim_ends)
+    or is_clipped(title, entry, style, is_required, trim_ends)
 }
 
 // It's the name's own parts, and hides none that the label shows.
-pub spec fn is_filled(title: [u8], entry: Entry<Text>, style: Style) -> Bool {
+pub spec fn is_filled(title: [u8], entry: Entry<Text>, style: Style, trim_ends: Bool) -> Bool {
   any is_shown: List<Bool> {
-    prints(title, entry.name, is_shown, style) and every at in 0..entry.name.size {
+    prints(title, entry.name, is_shown, style, trim_ends) and every at in 0..entry.name.size {
       if entry.is_shown[at] { is_shown[at] }
     }
   }
@@ -31,9 +33,10 @@ pub spec fn is_clipped(
   entry: Entry<Text>,
   style: Style,
   is_required: fn([Text], Int) -> Bool,
+  trim_ends: Bool,
 ) -> Bool {
   any parts: List<Text> {
-    prints(title, parts, entry.is_shown, style) and every at, part in entry.name {
+    prints(title, parts, entry.is_shown, style, trim_ends) and every at, part in entry.name {
       parts[at] == part
         or not is_required(entry.name, at) and is_clip_of(parts[at], part, style.gap)
     }
@@ -47,10 +50,17 @@ pub spec fn is_clip_of(clipped: [u8], part: [u8], gap: [u8]) -> Bool {
   }
 }
 
-// The title is the shown parts in order, with one gap for each stretch of the others.
-pub spec fn prints(title: [u8], parts: [Text], is_shown: [Bool], style: Style) -> Bool {
+// The title is the shown parts in order, with one gap for each stretch of the others. With
+// `trim_ends`, a stretch at either end may have none.
+pub spec fn prints(
+  title: [u8],
+  parts: [Text],
+  is_shown: [Bool],
+  style: Style,
+  trim_ends: Bool,
+) -> Bool {
   is_shown.size == parts.size and any label: Label<Text> {
     identical(label.pieces, abbreviation(parts, is_shown, parts.size))
-      and title == printed(style, tokens(label))
+      and is_print_of(title, label, style, trim_ends)
   }
 }

@@ -5,15 +5,15 @@ must only panic explicitly
 import unicode { display_width }
 import ./clashes { all_differ, settle_clashes }
 import ./clip { clip_to_fit }
-import ./ends { print_labels }
+import ./ends { is_print_of, print_labels }
 import ./entry { Entry }
 import ./fill { fill_to_fit }
 import ./refine { End }
 import ./showing { shows_label }
-import ./style { Style, only_equal_labels_print_alike, printed, tokens }
+import ./style { Style }
 import ./widths { fits }
 
-// A title that's too wide is its name's printed label.
+// A title that's too wide is what `shorten` answers for its name.
 pub data Title { text: Text, is_too_wide: Bool }
 
 // `all` has a title for each name, in the order that the names were given.
@@ -67,19 +67,15 @@ internal fn fit_entries(
     }
   }
 
-  claim every at, title in result {
-    title.is_too_wide == (display_width(title.text) > width)
-      and if title.is_too_wide { title.text == printed(style, tokens(entries[at].label)) }
+  claim every title in result { title.is_too_wide == (display_width(title.text) > width) }
+  claim if print_labels(entries, style, trim_ends) returns labels {
+    every at, title in result {
+      if title.is_too_wide { title.text == labels[at] }
+    }
   }
 
-  claim every at, title in result { shows_label(title.text, entries[at], style, is_required) }
-
-  prove every a in entries {
-    every b in entries {
-      if printed(style, tokens(a.label)) == printed(style, tokens(b.label)) { a.label == b.label }
-    }
-  } by {
-    only_equal_labels_print_alike(style, a.label, b.label)
+  claim every at, title in result {
+    shows_label(title.text, entries[at], style, is_required, trim_ends)
   }
 
   labels = print_labels(entries, style, trim_ends)
@@ -103,7 +99,9 @@ fn wanted_title(
   trim_ends: Bool,
 ) -> Text {
   claim display_width(result) <= width or result == label
-  claim shows_label(result, entry, style, is_required)
+  claim if is_print_of(label, entry.label, style, trim_ends) {
+    shows_label(result, entry, style, is_required, trim_ends)
+  }
 
   if fill and fill_to_fit(entry, style, from, width, trim_ends) is some(filled) { return filled }
   if fits(label, width) { return label }

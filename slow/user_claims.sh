@@ -31,13 +31,24 @@ pub fn titles(paths: [Text], style: Style) -> List<Text> {
   labels.shorten(paths, style, last_part)
 }
 
-pub fn title_resolves(paths: [Text], style: Style, at: Size) -> Bool {
+pub fn trimmed_titles(paths: [Text], style: Style) -> List<Text> {
+  claim never panics
+  claim terminates
+  claim result.size == paths.size
+  claim every j in 0..paths.size {
+    every i in 0..j { (result[i] == result[j]) == (paths[i] == paths[j]) }
+  }
+
+  labels.shorten(paths, style, last_part, trim_ends: true)
+}
+
+pub fn title_resolves(paths: [Text], style: Style, at: Size, trim_ends: Bool) -> Bool {
   require at < paths.size
   claim never panics
   claim terminates
   claim result
 
-  fitted = labels.fit(paths, style, last_part, 20, fill: true) catch _ { return false }
+  fitted = labels.fit(paths, style, last_part, 20, :last, true, trim_ends) catch _ { return false }
   fitted.resolve(fitted.all[at].text) == paths[at][..]
 }
 
@@ -60,7 +71,9 @@ pub fn reads_back(label: Label<Text>, style: Style) -> Bool {
 
 fn main() {
   _ = titles(["a/b"], Style("/"))
-  _ = title_resolves(["a/b"], Style("/"), 0)
+  _ = trimmed_titles(["a/b"], Style("/"))
+  _ = title_resolves(["a/b"], Style("/"), 0, false)
+  _ = title_resolves(["a/b"], Style("/"), 0, true)
   _ = resolves([], [])
   _ = reads_back(Label { pieces: [] }, Style("/"))
 }

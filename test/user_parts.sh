@@ -33,6 +33,8 @@ fn main() {
     _ = labels.shorten([text], style, first_part)
     _ = labels.shorten([text], style, no_part)
     _ = labels.fit([text], style, last_part, 20, fill: true).resolve(text)
+    _ = labels.shorten([text], style, last_part, trim_ends: true)
+    _ = labels.fit([text], style, last_part, 20, fill: true, trim_ends: true)
   }
 }
 END
