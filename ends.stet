@@ -31,6 +31,7 @@ internal fn print_labels(entries: [Entry<Text>], style: Style, trim_ends: Bool) 
       if printed(style, tokens(a.label)) == printed(style, tokens(b.label)) { a.label == b.label }
     }
   } by {
+    // With their marks, the labels all print differently, so a name can always go back to its own.
     only_equal_labels_print_alike(style, a.label, b.label)
   }
 

@@ -195,6 +195,7 @@ pub proof fn trimming_keeps_parts_and_the_gaps_between(
 
   if label_all(names.map(name => style.split(name)), required, from) returns found
       and found.label_of(style.split(names[at])) is some(label) {
+    // The answer is the label either with its end gaps or without, and both read back as they were.
     printed_reads_back(style, tokens(label))
     printed_reads_back(style, without_end_gaps(tokens(label)))
   }
