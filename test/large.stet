@@ -20,10 +20,10 @@ fn check(set: Str, names: [List<Text>]) {
 }
 
 // Checks that the answers all differ, and that each reads back with its own name's last part.
-fn check_shortened(set: Str, names: [Text]) {
+fn check_shortened(set: Str, names: [Text], trim_ends: Bool = false) {
   style = Style("/")
   start = Clock.monotonic()
-  texts = labels.shorten(names, style, last_part)
+  texts = labels.shorten(names, style, last_part, trim_ends: trim_ends)
   elapsed = Clock.monotonic() - start
 
   if Set.of(texts).size != Set.of(names).size { fail WrongLabel { set } }
@@ -38,9 +38,15 @@ fn check_shortened(set: Str, names: [Text]) {
 }
 
 // Checks that each title resolves and is marked rightly, and returns the first one's width.
-fn check_fitted(set: Str, names: [Text], width: Int, fill: Bool = false) -> Int {
+fn check_fitted(
+  set: Str,
+  names: [Text],
+  width: Int,
+  fill: Bool = false,
+  trim_ends: Bool = false,
+) -> Int {
   start = Clock.monotonic()
-  titles = labels.fit(names, Style("/"), last_part, width, fill: fill)
+  titles = labels.fit(names, Style("/"), last_part, width, fill: fill, trim_ends: trim_ends)
   elapsed = Clock.monotonic() - start
 
   for index, title in titles.all {
@@ -53,8 +59,14 @@ fn check_fitted(set: Str, names: [Text], width: Int, fill: Bool = false) -> Int 
 }
 
 // The first name is far too long, and its title has to use all of the room.
-fn check_full_width(set: Str, names: [Text], width: Int, fill: Bool = false) {
-  if check_fitted(set, names, width, fill) != width { fail WrongLabel { set } }
+fn check_full_width(
+  set: Str,
+  names: [Text],
+  width: Int,
+  fill: Bool = false,
+  trim_ends: Bool = false,
+) {
+  if check_fitted(set, names, width, fill, trim_ends) != width { fail WrongLabel { set } }
 }
 
 // Paths of 4 to 12 parts, in which many files have the same name.
@@ -64,6 +76,10 @@ fn source_tree(count: Size) -> List<List<Text>> {
     folders = List.filled_by(3 + rng.below(9), _ => "folder{rng.below(12)}")
     folders + ["file{rng.below(500)}.txt"]
   })
+}
+
+fn clashing_pairs(count: Size) -> List<Text> {
+  List.filled_by(count, at => "file{at}") + List.filled_by(count, at => "folder/file{at}")
 }
 
 fn repeated(size: Size) -> List<Text> { List.filled_by(size, _ => "a") }
@@ -93,4 +109,12 @@ fn main() {
     ["abcd{"\t".repeat(1_000_000)}efgh/f", "x/f"],
     9,
   )
+
+  check_shortened("a source tree, trimmed", paths, trim_ends: true)
+  check_shortened("all in pairs that keep their marks", clashing_pairs(100_000), trim_ends: true)
+  _ = check_fitted("a source tree, trimmed", paths, 30, trim_ends: true)
+  _ = check_fitted("a source tree, filled and trimmed", paths, 60, fill: true, trim_ends: true)
+  check_full_width("many parts, trimmed", ["/".repeat(500_000)], 250_000, true, true)
+  long_part = "a".repeat(1_000_000)
+  check_full_width("a long part, trimmed", ["r/{long_part}/f", "r/x/f"], 500_003, trim_ends: true)
 }
