@@ -54,8 +54,8 @@ demo/main.stet is a longer program to start from.
 
 | Call | What it does |
 |-|-|
-| `shorten(texts, style, is_required, from)` | Splits, labels and prints text names, and answers in the order given. |
-| `fit(texts, style, is_required, width, from, fill)` | Does the same, and fits each to a width. It returns a `Titles`, and fails with `BadWidth` if the width is below 1. |
+| `shorten(texts, style, is_required, from, trim_ends)` | Splits, labels and prints text names, and answers in the order given. |
+| `fit(texts, style, is_required, width, from, fill, trim_ends)` | Does the same, and fits each to a width. It returns a `Titles`, and fails with `BadWidth` if the width is below 1. |
 | `titles.all` | Has each name's title in the order given, with its `text` and `is_too_wide`. |
 | `titles.resolve(text)` | Returns the whole name whose title is exactly this text, or none. |
 | `Labels.new(names, is_required, from)` | Labels a set of names. A repeated name counts once. |
@@ -136,6 +136,35 @@ Fitting 200,000 paths takes 2 to 3 seconds, filled or not, and a name of a milli
 
 Widths come from Stet's `unicode` library, so `stet release` gives any program that imports this package a licenses.txt to ship, for Unicode's tables.
 
+## Leaving off the end marks
+With `trim_ends: true`, `shorten` and `fit` leave off a gap at the start or the end of each answer, along with its separator.
+
+```stet
+import you/labels { Style, last_part }
+
+fn main() {
+  paths: List<Text> = ["shop/server/src/main.rs", "shop/client/src/main.rs", "shop/client/src/cart.rs"]
+  Console.print(labels.shorten(paths, Style("/"), last_part, trim_ends: true).join("  "))
+
+  titles = labels.fit(paths, Style("/"), last_part, 17, fill: true, trim_ends: true)
+  Console.print(titles.all.map(title => title.text).join("  "))
+
+  alike: List<Text> = ["index.md", "docs/index.md", "docs/faq.md"]
+  Console.print(labels.shorten(alike, Style("/"), last_part, trim_ends: true).join("  "))
+}
+```
+```text
+server/…/main.rs  client/…/main.rs  cart.rs
+server/…/main.rs  client/…/main.rs  src/cart.rs
+index.md  …/index.md  faq.md
+```
+
+**Names keep their end marks if nothing else tells their labels apart,** as in the last line. Otherwise two tabs would both read `index.md`.
+
+A gap between two parts always stays, and what's left is quoted as usual, so a lone empty part is `""`. A title is measured as it prints, so filling and clipping get the room that the marks took. Its label is what `shorten` answers with the same option, and if that keeps its marks, so does a clip of it.
+
+`Labels`, `style.format` and `style.parse` don't have the option. So `labels.resolve` won't find an answer that has lost its marks. Use `titles.resolve`, or the answer's position.
+
 ## What's proved
 For `Labels`, with any names, any choice of required parts and either end:
 - Labeling ends without a panic. Every name gets a label, and resolving it returns that name.
@@ -150,13 +179,14 @@ For `Style`:
 - `parse` ends without a panic on any text. So does `split`, whose parts join back into the name.
 
 For `shorten`, with any texts, style, required parts and end:
-- It ends without a panic, and each answer is the printed label of the name in the same position.
-- Two answers are the same exactly when their names are.
+- It ends without a panic, and each answer is the printed label of the name in the same position. With `trim_ends`, it's that label without its end marks. It keeps them only if another name's label would be the same without.
+- `trim_ends` never takes away a part, or a gap between two parts.
+- Two answers are the same exactly when their names are, with `trim_ends` or without.
 
-For `fit`, with any texts, style, required parts, width and end, filled or not:
+For `fit`, with any texts, style, required parts, width and end, filled or not, and with `trim_ends` or without:
 - It ends without a panic, and fails exactly when the width is below 1.
 - Two titles are the same exactly when their names are. Each resolves to the name in the same position, and no other text resolves.
-- A title is marked too wide exactly when `unicode.display_width` says that it's wider than the width, and then it's what `shorten` answers.
+- A title is marked too wide exactly when `unicode.display_width` says that it's wider than the width, and then it's what `shorten` answers with the same `trim_ends`.
 - A title shows every part that the label shows, in order, and each required part whole. Any other part is either whole, or some of its start, the gap mark and some of its end.
 
 ### Where the proofs stop
@@ -171,6 +201,7 @@ No rule rests on a check at run time.
 ### What's only tested
 - Which part a name reveals next, and so that shared parts stay hidden, that `from` is obeyed, and how short a label ends up. That's compared with a slow model.
 - Which title a name gets: that it's filled or clipped whenever it should be, how far, and that a clip keeps whole characters. So is the rule that order and repeats make no difference to titles. Both are compared with a slow model, at every width.
+- With `trim_ends`, that a title which fits has lost its end marks when it should, and that all the names whose labels would clash keep theirs, and not just enough of them to differ.
 - `last_part`, `first_part` and `no_part`, and which reason is given for a refused style or width.
 - The examples on this page, which test/readme.sh releases and runs, and large sets, which test/large.stet runs. It prints their times, and sets no limit on them.
 - That your own project can be proved and released. test/user_parts.sh tries one that has no claims. slow/user_claims.sh tries one that relies on ours, and has to be run by hand after a change to the proofs.
