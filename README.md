@@ -170,38 +170,42 @@ For `Labels`, with any names, any choice of required parts and either end:
 - Labeling ends without a panic. Every name gets a label, and resolving it returns that name.
 - Different names never share a label, and no label is just a gap.
 - A label is its name's shown parts in order, with one gap for each hidden stretch. Every required part is shown.
-- A name starts with only its required parts, reveals one more in each round, and stops for good as soon as it stands alone. So if the required parts are enough, nothing else shows.
+- A name starts with only its required parts, reveals one more in each round, and stops for good as soon as its label is unlike every other and isn't just a gap. So if the required parts are enough, nothing else shows.
 - The order of the names, and repeats among them, make no difference.
 
 For `Style`:
-- It accepts exactly the marks that aren't empty and have no double quote, where the gap mark doesn't contain the separator or run into it.
+- It refuses a separator or a gap mark that's empty or has a double quote. It also refuses a gap mark that contains the separator or runs into it, as `*:` does with `::`. It accepts all others.
 - Different labels of text never print the same, and `parse` reads each back as it was. Labels of other parts print differently if their parts do.
 - `parse` ends without a panic on any text. So does `split`, whose parts join back into the name.
 
 For `shorten`, with any texts, style, required parts and end:
-- It ends without a panic, and each answer is the printed label of the name in the same position. With `trim_ends`, it's that label without its end marks. It keeps them only if another name's label would be the same without.
-- `trim_ends` never takes away a part, or a gap between two parts.
+- It ends without a panic, and each answer is the printed label of the name in the same position.
+- With `trim_ends`, an answer loses its end marks, unless they're all that tells its label from another name's. It never loses a part, or a gap between two parts.
 - Two answers are the same exactly when their names are, with `trim_ends` or without.
 
 For `fit`, with any texts, style, required parts, width and end, filled or not, and with `trim_ends` or without:
 - It ends without a panic, and fails exactly when the width is below 1.
 - Two titles are the same exactly when their names are. Each resolves to the name in the same position, and no other text resolves.
 - A title is marked too wide exactly when `unicode.display_width` says that it's wider than the width, and then it's what `shorten` answers with the same `trim_ends`.
-- A title shows every part that the label shows, in order, and each required part whole. Any other part is either whole, or some of its start, the gap mark and some of its end.
+- A title has every part that the label shows, in order, and each required part is whole. Any other part may be clipped. That a clip keeps any of the part's characters is only tested.
 
 ### Where the proofs stop
-- They're checked for five part types: Text, Int, a tuple and two records (proved.stet). Other part types run the same code. Your own `stet prove` repeats only the proofs that your claims rely on, and it can't do that for a record that holds its own type.
-- They take it that `is_required` returns, and that its answer depends only on the name and the position. They also assume the claims of Stet's standard library, and that memory doesn't run out.
-- Your own proof can't rely on `parse` undoing `format`. That rule is proved here, in proved.stet, but isn't one of the claims that your project is given.
-- Whether your own parts print differently is up to their type.
-- Your own function can `claim never panics` of these calls. But a module that says `must not panic` can't call `shorten`, `fit`, `Labels.new` or `labels.resolve`, since Stet doesn't use this package's claims for that line. `must only panic explicitly` works.
+- They're checked for five part types: Text, Int, a tuple and two records (proved.stet). Other part types run the same code.
+- They assume that `is_required` returns, and that its answer depends only on the name and the position. They also assume the claims of Stet's standard library, and that memory doesn't run out.
+- Texts count as different if their bytes differ, even if they look the same, as the two ways of writing `é` do. Whether your own parts print differently is up to their type.
 
 No rule rests on a check at run time.
 
+### If you write proofs of your own
+- Your `stet prove` repeats only the proofs that your claims rely on. It can't do that if your part type is a record that holds its own type.
+- Your proof can't rely on `parse` undoing `format`. That rule is proved here, in proved.stet, but isn't one of the claims that your project is given.
+- Your own function can `claim never panics` of these calls. But a module that says `must not panic` can't call `shorten`, `fit`, `Labels.new` or `labels.resolve`, since Stet doesn't use this package's claims for that line. `must only panic explicitly` works.
+
 ### What's only tested
-- Which part a name reveals next, and so that shared parts stay hidden, that `from` is obeyed, and how short a label ends up. That's compared with a slow model.
-- Which title a name gets: that it's filled or clipped whenever it should be, how far, and that a clip keeps whole characters. So is the rule that order and repeats make no difference to titles. Both are compared with a slow model, at every width.
-- With `trim_ends`, that a title which fits has lost its end marks when it should, and that all the names whose labels would clash keep theirs, and not just enough of them to differ.
+- Which part a name reveals next. That includes hiding shared parts, obeying `from`, and how short a label ends up. The tests compare it with a slow, simple version of the rules.
+- Which title a name gets: that it's filled or clipped whenever it should be, how far, and that a clip keeps at least two whole characters at each end. The tests compare it with a slow version too, at every width.
+- That the order of the names, and repeats among them, make no difference to titles.
+- With `trim_ends`, that a title which fits loses its end marks when it should, and that when labels differ only in their end marks, every one of them keeps its marks.
 - `last_part`, `first_part` and `no_part`, and which reason is given for a refused style or width.
 - The examples on this page, which test/readme.sh releases and runs, and large sets, which test/large.stet runs. It prints their times, and sets no limit on them.
 - That your own project can be proved and released. test/user_parts.sh tries one that has no claims. slow/user_claims.sh tries one that relies on ours, and has to be run by hand after a change to the proofs.
