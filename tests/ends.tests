@@ -55,6 +55,17 @@ test "names that differ only in their end marks keep them, and the others don't"
     == ["…/X", "X/…", "…/X/…", "Y"]
 }
 
+const views: List<Text> = [
+  "shop/shop/api/views.py",
+  "shop/api/views.py",
+  "shop/shop/admin/views.py",
+]
+
+test "a name keeps its end marks if it would be another name without them" {
+  expect shorten(views, Style("/"), last_part, :first, trim_ends: true)
+    == ["…/shop/api/views.py", "api/views.py", "shop/admin/views.py"]
+}
+
 fn spelled(titles: Titles) -> List<Text> {
   titles.all.map(title => if title.is_too_wide { "{title.text} (too wide)" } else { title.text })
 }
@@ -95,6 +106,14 @@ test "a label that keeps its end marks is measured and clipped with them, but fi
   expect fitted(paths, 15) == ["server/main.rs", "…/se…er/main.rs", "client/main.rs"]
   expect fitted(paths, 13) == ["se…er/main.rs", "…/server/main.rs (too wide)", "cl…nt/main.rs"]
   expect fitted(["f", "a/b/f"], 3, fill: true) == ["f", "b/f"]
+}
+
+test "a title keeps the end marks that stop it from being another name, even if it's too wide" {
+  titles = fit(views, Style("/"), last_part, 19, :first, trim_ends: true)
+  expect spelled(titles) == ["…/shop/api/views.py", "api/views.py", "shop/admin/views.py"]
+  expect titles.resolve("shop/api/views.py") is none
+  expect spelled(fit(views, Style("/"), last_part, 18, :first, trim_ends: true))
+    == ["…/shop/api/views.py (too wide)", "api/views.py", "shop/admin/views.py (too wide)"]
 }
 
 fn first_or_third(name: [Text], at: Int) -> Bool {

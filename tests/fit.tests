@@ -108,6 +108,14 @@ test "a name doesn't clip to another's label, and doesn't clash with its own rep
   expect fitted(["abcdefgh/f", "x/f", "abcdefgh/f"], 7) == ["ab…gh/f", "x/f", "ab…gh/f"]
 }
 
+test "a name doesn't clip to another name, whether or not that one shows whole" {
+  paths: List<Text> = ["abcdefgh/f", "abcdefgh/g", "ab…gh/f"]
+  expect spelled(fit(paths, Style("/"), no_part, 7, :first))
+    == ["abcdefgh/f (too wide)", "ab…gh/g", "ab…gh/…"]
+  expect spelled(fit(paths, Style("/"), no_part, 7, :first, fill: true))
+    == ["abcdefgh/f (too wide)", "ab…gh/g", "ab…gh/f"]
+}
+
 test "clipping counts the characters that a person sees" {
   expect fitted(["東京都庁舎資料/a.md", "cafe\u{301}-menu-re\u{301}sume\u{301}/a.md"], 14)
     == ["東京…資料/a.md", "cafe\u{301}…sume\u{301}/a.md"]
