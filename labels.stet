@@ -15,7 +15,7 @@ import ./proofs/order { names_are_ordered }
 import ./refine as refinement
 import ./rounds { Rounds, leads_to }
 import ./showing { shows_label }
-import ./style as style_module { only_equal_labels_print_alike, printed, tokens }
+import ./style as style_module { only_equal_labels_print_alike, printed, printed_whole, tokens }
 import ./titles as titles_module { fit_entries }
 
 pub type BadQuotes = style_module.BadQuotes
@@ -218,6 +218,13 @@ pub fn shorten(
     every i in 0..j { (result[i] == result[j]) == (names[i] == names[j]) }
   }
 
+  // No answer is another name, printed whole.
+  claim every at, answer in result {
+    every name in names {
+      if answer == printed_whole(style, style.split(name)) { name == names[at] }
+    }
+  }
+
   split_names = names.map(name => style.split(name))
   labels = Labels.new(split_names, is_required, from)
 
@@ -281,6 +288,15 @@ pub fn fit(
   claim if succeeds {
     every text: Text {
       result.resolve(text) is none or result.all.any(title => title.text == text)
+    }
+  }
+
+  // No title is another name, printed whole.
+  claim if succeeds {
+    every at, title in result.all {
+      every name in names {
+        if title.text == printed_whole(style, style.split(name)) { name == names[at] }
+      }
     }
   }
 

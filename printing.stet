@@ -45,6 +45,11 @@ pub spec fn printed(style: Style, all: [Token]) -> [u8] {
   }
 }
 
+// All of a name's parts, quoted as usual.
+pub spec fn printed_whole(style: Style, name: [Text]) -> [u8] {
+  printed(style, name.map(part => Token.word(part.bytes)))
+}
+
 // Reads what follows an opening quote, and returns the word and what follows its closing quote.
 pub spec fn read_quoted(text: [u8]) -> ([u8], [u8]) fails BadQuotes {
   decreases text.size

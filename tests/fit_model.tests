@@ -32,6 +32,10 @@ fn Request.print(self, parts: [Text?], trim_ends: Bool = false) -> Text {
   @style.format(Label { pieces })
 }
 
+fn Request.print_whole(self, name: Str) -> Text {
+  @print(@style.split(name).map(part => some(part)))
+}
+
 fn Request.clip(self, part: Text, k: Int) -> Text {
   characters = graphemes(part).list()
   if k > characters.size { return part }
@@ -90,6 +94,9 @@ fn Request.check(self, names: [Text]) {
     @choices(found.entries.first_where(e => e.name == name) else panic("no entry"), labels[index])
   })
 
+  wholes = distinct.map(name => @print_whole(name))
+  for index, label in labels { expect (wholes.find(label) else index) == index }
+
   widest = choices.flat_map(texts => texts.map(display_width)).max() else 0
 
   // The model sees each name once, and `fit` sees them in another order, with repeats.
@@ -100,6 +107,7 @@ fn Request.check(self, names: [Text]) {
     expect titles.all.size == asked.size
     for at, title in titles.all {
       index = distinct.find(asked[at]) else panic("no such name")
+      expect (wholes.find(title.text) else index) == index
       expect title.text == expected[index]
       expect titles.resolve(title.text) == asked[at][..]
       expect title.is_too_wide == (display_width(title.text) > width)
@@ -159,6 +167,26 @@ test "awkward names get the model's titles" (seed: u32, required: Required, from
 
     for trim_ends in [false, true] {
       Request { style: Style(separator, gap), required, from, fill, trim_ends }.check(names)
+    }
+  }
+}
+
+// The first two words clip to the third, and names this short are often inside one another.
+test "names that can spell each other get the model's titles" (
+  seed: u32,
+  required: Required,
+  from: End,
+  fill: Bool,
+) {
+  words: List<Text> = ["abcdefg", "abCdEfg", "ab…fg", "f"]
+  var rng = random.new(Int(seed))
+  for _ in 0..10 {
+    names = List.filled_by(2 + rng.below(4), _ => {
+      List.filled_by(1 + rng.below(4), _ => words[rng.below(words.size)]).join("/")
+    })
+
+    for trim_ends in [false, true] {
+      Request { style: Style("/"), required, from, fill, trim_ends }.check(names)
     }
   }
 }
