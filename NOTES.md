@@ -1,7 +1,7 @@
 # Notes
 
 ## Open questions
-- **What should names get if only their end marks tell them apart?** The ticket leaves every end mark off, but then `f` and `a/f`, whose labels are `f` and `…/f`, would both be `f`. Rules 9 and 11 forbid that, so just those names keep their marks. The alternative is to reveal more of them, as in `a/f`, which would no longer be the label.
+None.
 
 ## Rules that must always hold
 1. Two different names never get the same label, even when one is the tail of the other.
@@ -18,6 +18,7 @@
 12. A title is marked too wide exactly when its text is wider than the width, and then it's what `shorten` answers with the same `trim_ends`.
 13. A title shows every part that the label shows, in order, and a required part is never clipped.
 14. When I shorten names, `trim_ends` never takes away a part, or a gap between two parts.
+15. No answer or title is ever another name in the set, printed whole. That means all of its parts, quoted as usual.
 
 ## Other rules
 - A name may have no parts. Its label has no pieces and prints as nothing, so a label that's one empty part prints as `""`.
@@ -27,10 +28,10 @@
 - A part is quoted if it equals the gap mark, starts with a quote, or contains or runs into the separator. Quotes inside it are then doubled. Nothing else is escaped, not even control characters.
 - Parsing accepts quotes that weren't needed, and refuses one that isn't closed just before a separator or the end.
 - Titles come in the order that I asked, and the order of my names and any repeats make no difference to them. A width below 1 is refused, even with no names.
-- A title is the first of these that fits: the label filled with its hidden parts (if I asked), the label, and the label with its parts clipped. Names that come out with the same title all go back to their labels, until no two match.
+- A title is the first of these that fits: the label filled with its hidden parts (if I asked), the label, and the label with its parts clipped. One that's another name, printed whole, becomes the label. Names that come out with the same title all go back to their labels, until no two match.
 - Filling takes the longest run that fits, and clipping the largest k, even if a shorter run or a smaller k doesn't fit. A part of fewer than k characters stays whole.
 - Width is measured on the whole title, as Stet's `unicode.display_width` does. A joined emoji takes two columns, and a control character takes none, even a tab.
 - A clip only has to print narrower, even if it hides nothing and just loses its quotes.
 - `trim_ends` is off unless I ask. It leaves off a gap at either end of an answer or a title, with its separator, and what's left is quoted and measured as it prints. A gap between two parts stays even if one is empty, and so does a part that looks like the gap mark.
-- Different names whose labels would print the same without their end marks all keep those marks, at both ends. The set's other names still lose theirs.
+- Different names whose labels would print the same without their end marks all keep those marks, at both ends. So does a name whose label would be another name, printed whole, without them. They keep them even if that makes them too wide, and the set's other names still lose theirs.
 - For titles, the label is what `shorten` answers with the same `trim_ends`. So a label that keeps its end marks keeps them when it's clipped too. With `trim_ends`, a filled title never has any.

@@ -6,9 +6,15 @@ import ./clashes { all_differ, settle_clashes }
 import ./entry { Entry }
 import ./label { Label }
 import ./style { Style, Token, only_equal_labels_print_alike, printed, printed_reads_back, tokens }
+import ./wholes { is_other_name }
 
-// Returns what `shorten` answers for each entry.
-internal fn print_labels(entries: [Entry<Text>], style: Style, trim_ends: Bool) -> List<Text> {
+// Returns what `shorten` answers for each entry. `names` has their names as they were given.
+internal fn print_labels(
+  entries: [Entry<Text>],
+  names: Set<Text>,
+  style: Style,
+  trim_ends: Bool,
+) -> List<Text> {
   claim result.size == entries.size
   claim every at, entry in entries { is_print_of(result[at], entry.label, style, trim_ends) }
   claim if every j in 0..entries.size {
@@ -48,8 +54,13 @@ internal fn print_labels(entries: [Entry<Text>], style: Style, trim_ends: Bool) 
   marked = entries.map(entry => style.format(entry.label))
   if not trim_ends { return marked }
 
+  wanted = List.filled_by(entries.size, at => {
+    text = style.format(trimmed(entries[at].label))
+    if is_other_name(text, entries[at].name, names, style) { copy marked[at] } else { text }
+  })
+
   // Labels such as "f" and "…/f" differ only in their end marks, so they have to keep them.
-  settle_clashes(entries.map(entry => style.format(trimmed(entry.label))), marked)
+  settle_clashes(wanted, marked)
 }
 
 internal fn print_label(label: Label<Text>, style: Style, trim_ends: Bool) -> Text {

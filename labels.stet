@@ -174,7 +174,7 @@ pub fn Labels.resolve(self, label: Label<Part>) -> [Part]? {
 
 // Does the whole job for names that are text. It splits each one at the style's separator, and
 // returns the printed labels in the order of `names`. With `trim_ends`, it leaves off a gap at the
-// start or the end of each, unless that would give different names the same answer.
+// start or the end of each, unless that would make it another name's answer, or another name.
 pub fn shorten(
   names: [Text],
   style: Style,
@@ -201,14 +201,16 @@ pub fn shorten(
     }
   }
 
-  // An answer keeps its end marks only if another name's would be the same without them.
+  // An answer keeps its end marks only if it would be another name, or another's answer, without
+  // them.
   claim if trim_ends
       and Labels.new(names.map(name => style.split(name)), is_required, from) returns labels {
     every at, name in names {
       labels.label_of(style.split(name)) is some(label)
         and (result[at] == printed_trimmed(style, label) or any other in labels.entries {
           other.name != style.split(name)
-            and printed_trimmed(style, other.label) == printed_trimmed(style, label)
+            and (printed_trimmed(style, other.label) == printed_trimmed(style, label)
+              or printed_whole(style, other.name) == printed_trimmed(style, label))
         })
     }
   }
@@ -234,7 +236,7 @@ pub fn shorten(
       every i in 0..j { labels.entries[i].label != labels.entries[j].label }
     }
 
-    answers = print_labels(labels.entries, style, trim_ends)
+    answers = print_labels(labels.entries, Set.of(names), style, trim_ends)
     prove every name in split_names {
       0 <= labels.position_of(name) < answers.size
         and labels.entries[labels.position_of(name)].name == name
@@ -329,7 +331,8 @@ pub fn fit(
 
   split_names = names.map(name => style.split(name))
   labels = Labels.new(split_names, is_required, from)
-  titles = fit_entries(labels.entries, style, is_required, width, from, fill, trim_ends)
+  titles =
+    fit_entries(labels.entries, Set.of(names), style, is_required, width, from, fill, trim_ends)
   positions = split_names.map(name => labels.position_of(name))
   prove every at, position in positions {
     0 <= position < titles.size and labels.entries[position].name == split_names[at]

@@ -11,6 +11,7 @@ import ./fill { fill_to_fit }
 import ./refine { End }
 import ./showing { shows_label }
 import ./style { Style }
+import ./wholes { is_other_name }
 import ./widths { fits }
 
 // A title that's too wide is what `shorten` answers for its name.
@@ -48,9 +49,10 @@ pub fn Titles.resolve(self, title: Str) -> Str? {
   (try @names.get(title))[..]
 }
 
-// Returns a different title for each entry.
+// Returns a different title for each entry. `names` has their names as they were given.
 internal fn fit_entries(
   entries: [Entry<Text>],
+  names: Set<Text>,
   style: Style,
   is_required: fn([Text], Int) -> Bool,
   width: Int,
@@ -68,7 +70,7 @@ internal fn fit_entries(
   }
 
   claim every title in result { title.is_too_wide == (display_width(title.text) > width) }
-  claim if print_labels(entries, style, trim_ends) returns labels {
+  claim if print_labels(entries, names, style, trim_ends) returns labels {
     every at, title in result {
       if title.is_too_wide { title.text == labels[at] }
     }
@@ -78,9 +80,10 @@ internal fn fit_entries(
     shows_label(title.text, entries[at], style, is_required, trim_ends)
   }
 
-  labels = print_labels(entries, style, trim_ends)
+  labels = print_labels(entries, names, style, trim_ends)
   wanted = List.filled_by(entries.size, at => {
-    wanted_title(entries[at], labels[at], style, is_required, width, from, fill, trim_ends)
+    pick = wanted_title(entries[at], labels[at], style, is_required, width, from, fill, trim_ends)
+    if is_other_name(pick, entries[at].name, names, style) { copy labels[at] } else { pick }
   })
 
   settle_clashes(wanted, labels).map(text => Title { text, is_too_wide: not fits(text, width) })

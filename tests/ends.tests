@@ -120,12 +120,12 @@ fn first_or_third(name: [Text], at: Int) -> Bool {
   at == if name.size < 3 { 0 } else { 2 }
 }
 
-test "names that fill alike without their end marks go back to their labels" {
+test "a name doesn't fill to another name, which shows whole" {
   // The labels are "b/…" and "…/f", and both would fill to "b/f".
   paths: List<Text> = ["b/f", "a/b/f"]
   titles = fit(paths, Style("/"), first_or_third, 3, fill: true, trim_ends: true)
-  expect spelled(titles) == ["b", "f"]
-  expect titles.resolve("b/f") is none
+  expect spelled(titles) == ["b/f", "f"]
+  expect titles.resolve("b/f") == "b/f"
 }
 
 // Follows the ticket's words: a gap stays only between two parts.
@@ -148,7 +148,7 @@ table Word | text: Str {
 
 type Position = Int where 0 <= it <= 3
 
-test "each answer loses just its end marks, unless another name's would then be the same" (
+test "each answer loses just its end marks, unless it would be another name or another's answer" (
   spellings: List<List<Word>>,
   required: Set<Position>,
   from: End,
@@ -159,12 +159,16 @@ test "each answer loses just its end marks, unless another name's would then be 
   wanted =
     marked.map(text => style.format(Label { pieces: inner_pieces(style.parse(text).pieces) }))
 
+  wholes = names.map(name => style.format(Label {
+    pieces: style.split(name).map(part => Piece.part(part)),
+  }))
+
   answers = shorten(names, style, (_, at) => required.any(other => other == at), from, true)
   expect answers.size == names.size
   expect Set.of(answers).size == Set.of(names).size
   for at, answer in answers {
     rivals = List.filled_by(names.size, other => other).filter(other => names[other] != names[at])
-    clashes = rivals.any(other => wanted[other] == wanted[at])
+    clashes = rivals.any(other => wanted[other] == wanted[at] or wholes[other] == wanted[at])
     expect answer == if clashes { marked[at] } else { wanted[at] }
   }
 }

@@ -171,11 +171,35 @@ test "with no room to fill, the title is the label, or is clipped" {
 }
 
 test "a filled title and a clipped one that match both go back to their labels" {
+  paths: List<Text> = ["ab…gh/f/end", "abcdefgh/f/end", "x/f/end"]
+  titles = fit(
+    paths,
+    Style("/"),
+    (name, at) => at == if name[0] == "ab…gh" { 0 } else { 1 },
+    9,
+    :first,
+    fill: true,
+  )
+  expect spelled(titles) == ["ab…gh/…", "abcdefgh/f/… (too wide)", "x/f/end"]
+  expect titles.resolve("ab…gh/f/…") is none
+}
+
+test "a name that's filled whole keeps that title from one that would clip to it" {
   paths: List<Text> = ["ab…gh/f", "abcdefgh/f", "x/f"]
   style = Style("/")
   titles = fit(paths, style, (name, at) => (name[0] == "ab…gh") == (at == 0), 7, fill: true)
-  expect spelled(titles) == ["ab…gh/…", "abcdefgh/f (too wide)", "x/f"]
-  expect titles.resolve("ab…gh/f") is none
+  expect spelled(titles) == ["ab…gh/f", "abcdefgh/f (too wide)", "x/f"]
+  expect titles.resolve("ab…gh/f") == "ab…gh/f"
+}
+
+test "a clip is compared with other names as they print, quotes and all" {
+  expect spelled(fit([`"abcdefgh/f`, `"abcdefgh/g`, `"a…gh/f`], Style("/"), no_part, 10, :first))
+    == [`"""abcdefgh"/f (too wide)`, `"""a…gh"/g`, `"""a…gh"/…`]
+
+  // The third is spelled like the first's clip, but prints with quotes of its own.
+  expect spelled(
+    fit([`"abcdefgh/f`, `"abcdefgh/g`, `"""a…gh"/f`], Style("/"), no_part, 10, :first)
+  )[0] == `"""a…gh"/f`
 }
 
 // Generated names like these showed that printing every candidate took too long.

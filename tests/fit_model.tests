@@ -69,10 +69,18 @@ fn Request.choices(self, entry: Entry<Text>, label: Text) -> List<Text> {
   choices
 }
 
-fn model(choices: [List<Text>], labels: [Text], width: Int) -> List<Text> {
+fn another_has(texts: [Text], own: Size, text: Text) -> Bool {
+  texts[..own].has(text) or texts[own + 1..].has(text)
+}
+
+fn model(choices: [List<Text>], labels: [Text], wholes: [Text], width: Int) -> List<Text> {
   var titles = List.filled_by(labels.size, index => {
     copy (choices[index].first_where(text => display_width(text) <= width) else labels[index])
   })
+
+  for index in 0..titles.size {
+    if another_has(wholes, index, titles[index]) { titles[index] = labels[index] }
+  }
 
   while Set.of(titles).size < titles.size {
     round = copy titles
@@ -95,7 +103,7 @@ fn Request.check(self, names: [Text]) {
   })
 
   wholes = distinct.map(name => @print_whole(name))
-  for index, label in labels { expect (wholes.find(label) else index) == index }
+  for index, label in labels { expect not another_has(wholes, index, label) }
 
   widest = choices.flat_map(texts => texts.map(display_width)).max() else 0
 
@@ -103,11 +111,11 @@ fn Request.check(self, names: [Text]) {
   asked = names.reversed() + names.first_items(2)
   for width in 1..=widest + 1 {
     titles = fit(asked, @style, (n, at) => @required.covers(n, at), width, @from, @fill, @trim_ends)
-    expected = model(choices, labels, width)
+    expected = model(choices, labels, wholes, width)
     expect titles.all.size == asked.size
     for at, title in titles.all {
       index = distinct.find(asked[at]) else panic("no such name")
-      expect (wholes.find(title.text) else index) == index
+      expect not another_has(wholes, index, title.text)
       expect title.text == expected[index]
       expect titles.resolve(title.text) == asked[at][..]
       expect title.is_too_wide == (display_width(title.text) > width)
