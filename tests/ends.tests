@@ -128,6 +128,15 @@ test "a name doesn't fill to another name, which shows whole" {
   expect titles.resolve("b/f") == "b/f"
 }
 
+test "a name that would fill to another name picks again, with its end marks" {
+  paths: List<Text> = ["backend/v1/api.md", "old/backend/v1/api.md", "old/web/v1/api.md"]
+  expect fitted(paths, 16, fill: true)[1] == "…/ba…nd/…/api.md"
+
+  (width, second) =
+    each((17, "…/ba…nd/…/api.md"), (18, "…/backend/…/api.md"), (19, "…/backend/v1/api.md"))
+  expect fitted(paths, width, fill: true) == ["backend/v1/api.md", second, "old/web/v1/api.md"]
+}
+
 // Follows the ticket's words: a gap stays only between two parts.
 fn inner_pieces(pieces: [Piece<Text>]) -> List<Piece<Text>> {
   positions = List.filled_by(pieces.size, at => at).filter(at => {
