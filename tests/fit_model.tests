@@ -44,7 +44,7 @@ fn Request.clip(self, part: Text, k: Int) -> Text {
 }
 
 // Lists every title that a name could have, in the order that the ticket prefers them.
-fn Request.choices(self, entry: Entry<Text>, label: Text) -> List<Text> {
+fn Request.choices(self, entry: Entry<Text>, label: Text, trim_ends: Bool) -> List<Text> {
   name = entry.name
   positions = List.filled_by(name.size, at => at)
   shown: List<Text?> = positions.map(at => if entry.is_shown[at] { some(name[at]) } else { none })
@@ -53,11 +53,11 @@ fn Request.choices(self, entry: Entry<Text>, label: Text) -> List<Text> {
   for at in if @from is :first { positions } else { positions.reversed() } {
     if @fill and filled[at] is none {
       filled[at] = name[at]
-      choices.insert(0, @print(filled, @trim_ends))
+      choices.insert(0, @print(filled, trim_ends))
     }
   }
 
-  is_trimmed = @trim_ends and label == @print(shown, trim_ends: true)
+  is_trimmed = trim_ends and label == @print(shown, trim_ends: true)
   for k in reverse 2..name.sum(part => part.size) + 2 {
     clipped = positions.map(at => {
       shown[at].map(part => if @required.covers(name, at) { part } else { @clip(part, k) })
@@ -73,13 +73,22 @@ fn another_has(texts: [Text], own: Size, text: Text) -> Bool {
   texts[..own].has(text) or texts[own + 1..].has(text)
 }
 
-fn model(choices: [List<Text>], labels: [Text], wholes: [Text], width: Int) -> List<Text> {
-  var titles = List.filled_by(labels.size, index => {
-    copy (choices[index].first_where(text => display_width(text) <= width) else labels[index])
-  })
+// What a name picks from the first time, and what it picks from if it has to pick again.
+type Choices { first: List<Text>, second: List<Text> }
 
-  for index in 0..titles.size {
-    if another_has(wholes, index, titles[index]) { titles[index] = labels[index] }
+fn pick(choices: [Text], label: Text, width: Int) -> Text {
+  choices.first_where(text => display_width(text) <= width) else label
+}
+
+fn model(choices: [Choices], labels: [Text], wholes: [Text], width: Int) -> List<Text> {
+  picks = List.filled_by(labels.size, index => pick(choices[index].first, labels[index], width))
+  var titles = copy picks
+  for index, label in labels {
+    if another_has(wholes, index, picks[index]) {
+      titles[index] = pick(choices[index].second, label, width)
+    }
+
+    if another_has(wholes, index, titles[index]) { titles[index] = label }
   }
 
   while Set.of(titles).size < titles.size {
@@ -99,13 +108,18 @@ fn Request.check(self, names: [Text]) {
   labels = shorten(distinct, @style, (name, at) => @required.covers(name, at), @from, @trim_ends)
   choices = List.filled_by(distinct.size, index => {
     name = @style.split(distinct[index])
-    @choices(found.entries.first_where(e => e.name == name) else panic("no entry"), labels[index])
+    entry = found.entries.first_where(e => e.name == name) else panic("no entry")
+    Choices {
+      first: @choices(entry, labels[index], @trim_ends),
+      second: @choices(entry, labels[index], trim_ends: false),
+    }
   })
 
   wholes = distinct.map(name => @print_whole(name))
   for index, label in labels { expect not another_has(wholes, index, label) }
 
-  widest = choices.flat_map(texts => texts.map(display_width)).max() else 0
+  every_choice = Set.of(choices.flat_map(choice => choice.first + choice.second))
+  widest = every_choice.map(text => display_width(text)).max() else 0
 
   // The model sees each name once, and `fit` sees them in another order, with repeats.
   asked = names.reversed() + names.first_items(2)
@@ -116,13 +130,14 @@ fn Request.check(self, names: [Text]) {
     for at, title in titles.all {
       index = distinct.find(asked[at]) else panic("no such name")
       expect not another_has(wholes, index, title.text)
+      if @fill and display_width(wholes[index]) <= width { expect title.text == wholes[index] }
       expect title.text == expected[index]
       expect titles.resolve(title.text) == asked[at][..]
       expect title.is_too_wide == (display_width(title.text) > width)
       if title.is_too_wide { expect title.text == labels[index] }
     }
 
-    for text in choices.flat_map(texts => texts) {
+    for text in every_choice {
       expect (titles.resolve(text) is none) == not expected.has(text)
     }
   }
