@@ -19,6 +19,7 @@ None.
 13. A title shows every part that the label shows, in order, and a required part is never clipped.
 14. When I shorten names, `trim_ends` never takes away a part, or a gap between two parts.
 15. No answer or title is ever another name in the set, printed whole. That means all of its parts, quoted as usual.
+16. With filling on, a name that fits whole shows whole.
 
 ## Other rules
 - A name may have no parts. Its label has no pieces and prints as nothing, so a label that's one empty part prints as `""`.
@@ -28,10 +29,11 @@ None.
 - A part is quoted if it equals the gap mark, starts with a quote, or contains or runs into the separator. Quotes inside it are then doubled. Nothing else is escaped, not even control characters.
 - Parsing accepts quotes that weren't needed, and refuses one that isn't closed just before a separator or the end.
 - Titles come in the order that I asked, and the order of my names and any repeats make no difference to them. A width below 1 is refused, even with no names.
-- A title is the first of these that fits: the label filled with its hidden parts (if I asked), the label, and the label with its parts clipped. One that's another name, printed whole, becomes the label. Names that come out with the same title all go back to their labels, until no two match.
+- A title is the first of these that fits: the label filled with its hidden parts (if I asked), the label, and the label with its parts clipped.
+- A name whose pick is another name printed whole picks once more, and this time a filled or clipped title keeps its end marks. A pick that's still another name becomes the label. Then names with the same title all go back to their labels, until no two match.
 - Filling takes the longest run that fits, and clipping the largest k, even if a shorter run or a smaller k doesn't fit. A part of fewer than k characters stays whole.
 - Width is measured on the whole title, as Stet's `unicode.display_width` does. A joined emoji takes two columns, and a control character takes none, even a tab.
 - A clip only has to print narrower, even if it hides nothing and just loses its quotes.
 - `trim_ends` is off unless I ask. It leaves off a gap at either end of an answer or a title, with its separator, and what's left is quoted and measured as it prints. A gap between two parts stays even if one is empty, and so does a part that looks like the gap mark.
 - Different names whose labels would print the same without their end marks all keep those marks, at both ends. So does a name whose label would be another name, printed whole, without them. They keep them even if that makes them too wide, and the set's other names still lose theirs.
-- For titles, the label is what `shorten` answers with the same `trim_ends`. So a label that keeps its end marks keeps them when it's clipped too. With `trim_ends`, a filled title never has any.
+- For titles, the label is what `shorten` answers with the same `trim_ends`. So a label that keeps its end marks keeps them when it's clipped too. With `trim_ends`, a filled title only has them on a second pick.

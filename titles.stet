@@ -82,16 +82,20 @@ internal fn fit_entries(
 
   labels = print_labels(entries, names, style, trim_ends)
   wanted = List.filled_by(entries.size, at => {
-    pick = wanted_title(entries[at], labels[at], style, is_required, width, from, fill, trim_ends)
-    if is_other_name(pick, entries[at].name, names, style) { copy labels[at] } else { pick }
+    entry = entries[at]
+    first = pick_title(entry, labels[at], style, is_required, width, from, fill, trim_ends)
+    if not is_other_name(first, entry.name, names, style) { return first }
+
+    second = pick_title(entry, labels[at], style, is_required, width, from, fill, trim_ends: false)
+    if is_other_name(second, entry.name, names, style) { copy labels[at] } else { second }
   })
 
   settle_clashes(wanted, labels).map(text => Title { text, is_too_wide: not fits(text, width) })
 }
 
-// Returns the title that a name gets unless it clashes with another's. `label` is what `shorten`
-// answers for it.
-fn wanted_title(
+// Returns the first that fits of filled, the label and clipped, or else the label. `label` is what
+// `shorten` answers, so `trim_ends` only decides the end marks of a filled or clipped title.
+fn pick_title(
   entry: Entry<Text>,
   label: Str,
   style: Style,
@@ -102,9 +106,7 @@ fn wanted_title(
   trim_ends: Bool,
 ) -> Text {
   claim display_width(result) <= width or result == label
-  claim if is_print_of(label, entry.label, style, trim_ends) {
-    shows_label(result, entry, style, is_required, trim_ends)
-  }
+  claim result == label or shows_label(result, entry, style, is_required, trim_ends)
 
   if fill and fill_to_fit(entry, style, from, width, trim_ends) is some(filled) { return filled }
   if fits(label, width) { return label }
