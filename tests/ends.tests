@@ -137,6 +137,22 @@ test "a name that would fill to another name picks again, with its end marks" {
   expect fitted(paths, width, fill: true) == ["backend/v1/api.md", second, "old/web/v1/api.md"]
 }
 
+test "names that clip alike without their end marks pick again, with them" {
+  paths: List<Text> = [
+    "backup-monday-full/db.sql",
+    "old/backup-friday-full/db.sql",
+    "old/backup-monday-diff/db.sql",
+  ]
+
+  expect fitted(paths, 16) == ["back…full/db.sql", "…/bac…ull/db.sql", "back…diff/db.sql"]
+  expect fitted(paths[..2], 16) == ["back…full/db.sql", "…/bac…ull/db.sql"]
+}
+
+test "names that clip alike with their end marks too go back to their labels, without them" {
+  expect fitted(["old/backup-monday-full/db.sql", "old/backup-friday-full/db.sql"], 16)
+    == ["backup-monday-full/db.sql (too wide)", "backup-friday-full/db.sql (too wide)"]
+}
+
 // Follows the ticket's words: a gap stays only between two parts.
 fn inner_pieces(pieces: [Piece<Text>]) -> List<Piece<Text>> {
   positions = List.filled_by(pieces.size, at => at).filter(at => {
