@@ -84,7 +84,7 @@ fn model(choices: [Choices], labels: [Text], wholes: [Text], width: Int) -> List
   picks = List.filled_by(labels.size, index => pick(choices[index].first, labels[index], width))
   var titles = copy picks
   for index, label in labels {
-    if another_has(wholes, index, picks[index]) {
+    if another_has(picks, index, picks[index]) or another_has(wholes, index, picks[index]) {
       titles[index] = pick(choices[index].second, label, width)
     }
 
