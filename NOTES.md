@@ -30,7 +30,7 @@ None.
 - Parsing accepts quotes that weren't needed, and refuses one that isn't closed just before a separator or the end.
 - Titles come in the order that I asked, and the order of my names and any repeats make no difference to them. A width below 1 is refused, even with no names.
 - A title is the first of these that fits: the label filled with its hidden parts (if I asked), the label, and the label with its parts clipped.
-- A name whose pick is another name printed whole picks once more, and this time a filled or clipped title keeps its end marks. A pick that's still another name becomes the label. Then names with the same title all go back to their labels, until no two match.
+- A name whose pick is also another name's pick, or is another name printed whole, picks once more, and this time a filled or clipped title keeps its end marks. A pick that's still another name becomes the label. Then names with the same title all go back to their labels, until no two match.
 - Filling takes the longest run that fits, and clipping the largest k, even if a shorter run or a smaller k doesn't fit. A part of fewer than k characters stays whole.
 - Width is measured on the whole title, as Stet's `unicode.display_width` does. A joined emoji takes two columns, and a control character takes none, even a tab.
 - A clip only has to print narrower, even if it hides nothing and just loses its quotes.

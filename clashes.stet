@@ -51,6 +51,15 @@ internal fn settle_clashes(wanted: [Text], labels: [Text]) -> List<Text> {
   })
 }
 
+internal fn repeated_texts(texts: [Text]) -> Set<Text> {
+  var seen = Set<Text>(), repeated = Set<Text>()
+  for text in texts {
+    if seen.has(text) { repeated.add(text) } else { seen.add(text) }
+  }
+
+  repeated
+}
+
 // Returns each text that appears just once, with its position.
 fn unique_texts(texts: [Text]) -> Map<Text, Size> {
   claim are_unique(texts, result)

@@ -3,7 +3,7 @@
 must only panic explicitly
 
 import unicode { display_width }
-import ./clashes { all_differ, settle_clashes }
+import ./clashes { all_differ, repeated_texts, settle_clashes }
 import ./clip { clip_to_fit }
 import ./ends { is_print_of, print_labels }
 import ./entry { Entry }
@@ -81,10 +81,18 @@ internal fn fit_entries(
   }
 
   labels = print_labels(entries, names, style, trim_ends)
+  picks = List.filled_by(entries.size, at => {
+    pick_title(entries[at], labels[at], style, is_required, width, from, fill, trim_ends)
+  })
+
+  // End marks may tell two picks apart. If they have their marks already, picking again can't help.
+  repeated = if trim_ends { repeated_texts(picks) } else { Set<Text>() }
   wanted = List.filled_by(entries.size, at => {
     entry = entries[at]
-    first = pick_title(entry, labels[at], style, is_required, width, from, fill, trim_ends)
-    if not is_other_name(first, entry.name, names, style) { return first }
+    first = picks[at]
+    if not repeated.has(first) and not is_other_name(first, entry.name, names, style) {
+      return first
+    }
 
     second = pick_title(entry, labels[at], style, is_required, width, from, fill, trim_ends: false)
     if is_other_name(second, entry.name, names, style) { copy labels[at] } else { second }
