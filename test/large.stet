@@ -5,6 +5,7 @@ import random
 import unicode { display_width }
 
 data WrongLabel { set: Text }
+data TooSlow { set: Text }
 
 fn check(set: Str, names: [List<Text>]) {
   start = Clock.monotonic()
@@ -69,6 +70,13 @@ fn check_full_width(
   if check_fitted(set, names, width, fill, trim_ends) != width { fail WrongLabel { set } }
 }
 
+// Each of these takes a few milliseconds, so the limit leaves room for a slow machine.
+fn check_fitted_in_a_second(set: Str, folder: Str) {
+  start = Clock.monotonic()
+  _ = check_fitted(set, ["x/f", "{folder}/f"], 40)
+  if Clock.monotonic() - start >= 1s { fail TooSlow { set } }
+}
+
 // Paths of 4 to 12 parts, in which many files have the same name.
 fn source_tree(count: Size) -> List<List<Text>> {
   var rng = random.new(1)
@@ -109,6 +117,9 @@ fn main() {
     ["abcd{"\t".repeat(1_000_000)}efgh/f", "x/f"],
     9,
   )
+
+  check_fitted_in_a_second("joiners that join nothing", "a\u{200b}\u{200d}".repeat(4_000))
+  check_fitted_in_a_second("skin tones that join nothing", "\u{1}\u{1f3fd}".repeat(8_000))
 
   check_shortened("a source tree, trimmed", paths, trim_ends: true)
   check_shortened("all in pairs that keep their marks", clashing_pairs(100_000), trim_ends: true)

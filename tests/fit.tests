@@ -210,3 +210,15 @@ test "long names are fitted at many widths without delay" {
     expect display_width(fit(paths, Style("/"), no_part, width).all[1].text) == width
   }
 }
+
+test "a long name of joiners that join nothing is clipped without delay" {
+  unit = "a\u{200b}\u{200d}"
+  expect fitted(["x/f", unit.repeat(4_000) + "/f"], 40)
+    == ["x/f", "{unit.repeat(18)}a\u{200b}…\u{200b}\u{200d}{unit.repeat(18)}/f"]
+}
+
+test "a long name of skin tones that join nothing is clipped without delay" {
+  unit = "\u{1}\u{1f3fd}"
+  expect fitted(["x/f", unit.repeat(8_000) + "/f"], 40)
+    == ["x/f", "{unit.repeat(9)}…{unit.repeat(9)}/f"]
+}
