@@ -1,0 +1,19 @@
+import ./patterns { letters, patterns, usual_styles }
+
+// Returns how many titles are printed that don't fit, before one that does.
+fn wasted_tries(part: Text, style: Style, width: Int) -> Int {
+  entry = Entry.new([part], (_, _) => true)
+  counts = counts_that_may_fit(entry, style, [true], width, trim_ends: false).reversed()
+  counts.find_where(kept => fits(style.format_part(clip_part(part, style, kept)), width))
+    else counts.size
+}
+
+test "clipping wastes few tries, whatever a part repeats and whatever is at its ends" {
+  style = each(usual_styles())
+  end = each(letters)
+  for pattern in patterns() {
+    part = "{end}abc{pattern.repeat(20)}xyz{end}"
+    whole = display_width(style.format_part(part))
+    for width in [4, 9, whole / 2, whole - 1] { expect wasted_tries(part, style, width) <= 6 }
+  }
+}
