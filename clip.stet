@@ -7,8 +7,11 @@ import ./ends { print_label, trimmed }
 import ./entry { Entry }
 import ./label { abbreviate }
 import ./showing { is_clip_of, is_clipped, prints }
-import ./style { Style, doubled_quote, quote }
-import ./widths { fits, least_label_width, least_part_width, least_width }
+import ./style { Style, quote, would_be_cut }
+import ./widths {
+  any_joins_emoji, can_join, fits, least_label_width, least_part_width, least_width,
+  least_width_between,
+}
 
 // A clipped part keeps at least this many characters at each end.
 const least_kept = 2
@@ -77,22 +80,54 @@ fn counts_that_may_fit(
 
 // Says, by the number of characters kept, how far a clip can lower this part's least width.
 fn most_saved(part: Str, style: Style) -> List<Int> {
-  // A part that starts with a quote is quoted however it's clipped, and its own quotes are doubled.
-  is_quoted = part.starts_with(quote)
-  widths = graphemes(part).map(character => {
-    least_width(if is_quoted { character.replace(quote, doubled_quote) } else { character })
+  characters = graphemes(part).list()
+  size = characters.size
+
+  // No emoji spans two characters, so their widths add up.
+  is_quoted = is_always_quoted(part, characters, style)
+  widths = characters.map(character => {
+    display_width(character) + if is_quoted { character.count(quote) } else { 0 }
   })
 
-  var saved = i128(least_part_width(part, style) - least_width(style.gap))
-  if is_quoted { saved -= 2 }
+  // A clip's ends join the separator just as the part's do, unless quotes kept the part from it.
+  printed = style.format_part(part)
+  var saved = i128(display_width(printed))
+  if is_quoted {
+    saved -= 2
+  } else if printed != part {
+    saved += display_width(part) - least_width_between(part, style.separator)
+  }
 
-  var savings: List<Int> = [Int(max(saved, 0))]
+  // Measuring the gap mark beside each character is slower, and few parts need it.
+  may_join = not part.is_ascii() and can_join(style.gap) and any_joins_emoji(characters)
+  least_gap = least_width(style.gap)
+  var savings: List<Int> = [0]
   for at, width in widths {
-    saved -= width + widths[widths.size - 1 - at]
-    savings.push(Int(max(saved, 0)))
+    saved -= width + widths[size - 1 - at]
+    gap = if may_join {
+      least_gap_width(characters[..at + 1], style.gap, characters[size - 1 - at..])
+    } else {
+      least_gap
+    }
+
+    savings.push(Int(max(saved - gap, 0)))
   }
 
   savings
+}
+
+// Whether the part needs quotes for what's at its ends, which every clip keeps.
+fn is_always_quoted(part: Str, characters: [Str], style: Style) -> Bool {
+  part.starts_with(quote)
+    or would_be_cut(characters.last_items(least_kept).join(""), style.separator)
+}
+
+// Returns the fewest columns that the gap mark adds between these characters. An emoji that runs
+// through it can take in the nearest two on each side, and no more.
+fn least_gap_width(head: [Str], gap: Str, tail: [Str]) -> Int {
+  before = head.last_items(2).join("")
+  after = tail.first_items(2).join("")
+  least_width("{before}{gap}{after}") - display_width(before) - display_width(after)
 }
 
 fn clip_parts(name: [Text], style: Style, may_clip: [Bool], kept: Size) -> List<Text> {

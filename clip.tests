@@ -1,3 +1,4 @@
+import random
 import ./patterns { letters, patterns, usual_styles }
 
 // Returns how many titles are printed that don't fit, before one that does.
@@ -12,8 +13,26 @@ test "clipping wastes few tries, whatever a part repeats and whatever is at its 
   style = each(usual_styles())
   end = each(letters)
   for pattern in patterns() {
-    part = "{end}abc{pattern.repeat(20)}xyz{end}"
-    whole = display_width(style.format_part(part))
-    for width in [4, 9, whole / 2, whole - 1] { expect wasted_tries(part, style, width) <= 6 }
+    for part in Set.of(style.split("{end}abc{pattern.repeat(20)}xyz{end}")) {
+      whole = display_width(style.format_part(part))
+      for width in [4, 9, whole / 2, whole - 1] { expect wasted_tries(part, style, width) <= 6 }
+    }
   }
+}
+
+test "no clip saves more than was allowed for, whatever the marks join" (seed: u32) {
+  var rng = random.new(Int(seed))
+  for _ in 0..200 {
+    style = Style(drawn(edit rng, 2), drawn(edit rng, 2)) catch _ { continue }
+    part = drawn(edit rng, 12)
+    savings = most_saved(part, style)
+    for kept in least_kept..savings.size {
+      clipped = clip_part(part, style, kept)
+      expect least_part_width(part, style) - least_part_width(clipped, style) <= savings[kept]
+    }
+  }
+}
+
+fn drawn(edit rng: random.Rng, longest: Size) -> Text {
+  List.filled_by(1 + rng.below(longest), _ => letters[rng.below(letters.size)]).join("")
 }

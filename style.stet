@@ -8,7 +8,7 @@ part printing, proofs/style
 import ./label { Label, Piece }
 
 internal const quote = "\""
-internal const doubled_quote = "\"\""
+const doubled_quote = "\"\""
 
 // What goes between a label's pieces, and what stands for a gap.
 pub type Style { pub readonly separator: Text, pub readonly gap: Text }
@@ -83,7 +83,7 @@ fn quoted(part: Str) -> Text { "{quote}{part.replace(quote, doubled_quote)}{quot
 
 // Whether a reader would find a separator before the one that follows this field. It isn't enough
 // to look inside the field, since "a:" runs into "::".
-fn would_be_cut(field: Str, separator: Str) -> Bool {
+internal fn would_be_cut(field: Str, separator: Str) -> Bool {
   claim result != ends_at_separator(field, separator)
 
   prove appears_at(field + separator, separator, field.size)

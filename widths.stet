@@ -2,7 +2,8 @@
 //
 // Only `fits` decides whether a title fits. But printing and measuring every title that a long name
 // could have would take quadratic time, so the searches first rule out those whose least width is
-// too great. A least width must never be too high, or a title that fits would be missed.
+// too great. A least width must never be too high, or a title that fits would be missed. And
+// wherever it's too low, titles are printed in vain.
 
 must only panic explicitly
 
@@ -12,6 +13,10 @@ import ./style { Style }
 
 // It joins a skin tone or a zero-width joiner that follows it, and a joiner that comes before it.
 const emoji = "👍"
+
+// The ways to cut a joined emoji in two. Each half takes two columns by itself.
+const emoji_starts: List<Text> = ["👍", "👍\u{200d}"]
+const emoji_ends: List<Text> = ["👍", "\u{200d}👍", "🏽"]
 
 // It's negative for a joiner, which can make one emoji of the two beside it.
 internal type LeastWidth = Int where -4 <= it <= 1 << 48
@@ -25,11 +30,35 @@ internal fn fits(title: Str, width: Int) -> Bool { display_width(title) <= width
 // unless one of its ends could join an emoji.
 internal fn least_width(text: Str) -> LeastWidth {
   width = display_width(text)
-  if text.is_ascii() { width } else { min(width, display_width("{emoji}{text}{emoji}") - 4) }
+  if text.is_ascii() { width } else { min(width, width_between_emoji(text)) }
 }
 
 internal fn least_part_width(part: Str, style: Style) -> LeastWidth {
-  least_width(style.format_part(part))
+  least_width_between(style.format_part(part), style.separator)
+}
+
+// Like `least_width`, for a text that can only have this separator beside it.
+internal fn least_width_between(text: Str, separator: Str) -> LeastWidth {
+  width = display_width(text)
+  if text.is_ascii() { return width }
+
+  joined = width_between_emoji(text)
+  if joined < width and can_join(separator) { joined } else { width }
+}
+
+// Whether any of these texts would join an emoji beside it. Two spaces are as wide, and join
+// nothing.
+internal fn any_joins_emoji(texts: [Str]) -> Bool {
+  width_between_emoji(texts.join(emoji)) < display_width(texts.join("  "))
+}
+
+fn width_between_emoji(text: Str) -> LeastWidth { display_width("{emoji}{text}{emoji}") - 4 }
+
+// Whether this mark could be in the same emoji as any text beside it. The usual ones can't.
+internal fn can_join(mark: Str) -> Bool {
+  emoji_starts.any(start => emoji_ends.any(end => {
+    display_width("{start}{mark}{end}") < display_width(mark) + 4
+  }))
 }
 
 internal fn least_label_width(label: Label<Text>, style: Style) -> LeastTotal {

@@ -1,3 +1,5 @@
+import unicode { graphemes }
+
 test "ordinary text's least width is its width" {
   text = each("", "main.rs", "\t", "…", "東京", "e\u{301}", "👍🏽", "❤\u{fe0f}", "👩\u{200d}💻", "🇫🇷")
   expect least_width(text) == display_width(text)
@@ -32,6 +34,27 @@ table Letter | text: Str {
 }
 
 test "that holds for longer pieces, and more of them" (spellings: List<List<Letter>>) {
-  pieces: List<Text> = spellings.map(letters => letters.map(letter => letter.text).join(""))
+  pieces: List<Text> = spellings.map(letters => spell(letters))
   expect pieces.sum(piece => Int(least_width(piece))) <= display_width(pieces.join(""))
+}
+
+fn spell(letters: [Letter]) -> Text { letters.map(letter => letter.text).join("") }
+
+// Clipping rests on this, so it's what would notice if `display_width` joined more.
+test "a text's width is the sum of its characters' widths" (letters: List<Letter>) {
+  text = spell(letters)
+  expect graphemes(text).list().sum(character => display_width(character)) == display_width(text)
+}
+
+test "the least widths of parts and the separator between them add up to no more than their width" {
+  texts = Letter.all.map(letter => spell([letter]))
+  pairs = texts + texts.flat_map(a => texts.map(b => a + b))
+  for separator in pairs {
+    widths = pairs.map(part => least_width_between(part, separator))
+    for i, a in pairs {
+      for j, b in pairs {
+        expect widths[i] + least_width(separator) + widths[j] <= display_width(a + separator + b)
+      }
+    }
+  }
 }
