@@ -7,7 +7,7 @@ import ./ends { print_label, trimmed }
 import ./entry { Entry }
 import ./label { abbreviate }
 import ./showing { is_clip_of, is_clipped, prints }
-import ./style { Style, quote, would_be_cut }
+import ./style { Style, doubled_quote, quote, would_be_cut }
 import ./widths {
   any_joins_emoji, can_join, fits, least_label_width, least_part_width, least_width,
   least_width_between,
@@ -15,6 +15,9 @@ import ./widths {
 
 // A clipped part keeps at least this many characters at each end.
 const least_kept = 2
+
+// What a gap mark adds to a clip. It's negative if it makes one emoji of two.
+type GapWidth = Int where -(1 << 50) <= it <= 1 << 50
 
 // Returns the clipped title that keeps the most characters and fits, or none if none fits.
 internal fn clip_to_fit(
@@ -85,8 +88,8 @@ fn most_saved(part: Str, style: Style) -> List<Int> {
 
   // No emoji spans two characters, so their widths add up.
   is_quoted = is_always_quoted(part, characters, style)
-  widths = characters.map(character => {
-    display_width(character) + if is_quoted { character.count(quote) } else { 0 }
+  widths: List<Size> = characters.map(character => {
+    display_width(if is_quoted { character.replace(quote, doubled_quote) } else { character })
   })
 
   // A clip's ends join the separator just as the part's do, unless quotes kept the part from it.
@@ -104,7 +107,7 @@ fn most_saved(part: Str, style: Style) -> List<Int> {
   var savings: List<Int> = [0]
   for at, width in widths {
     saved -= width + widths[size - 1 - at]
-    gap = if may_join {
+    gap: GapWidth = if may_join {
       least_gap_width(characters[..at + 1], style.gap, characters[size - 1 - at..])
     } else {
       least_gap
@@ -124,7 +127,7 @@ fn is_always_quoted(part: Str, characters: [Str], style: Style) -> Bool {
 
 // Returns the fewest columns that the gap mark adds between these characters. An emoji that runs
 // through it can take in the nearest two on each side, and no more.
-fn least_gap_width(head: [Str], gap: Str, tail: [Str]) -> Int {
+fn least_gap_width(head: [Str], gap: Str, tail: [Str]) -> GapWidth {
   before = head.last_items(2).join("")
   after = tail.first_items(2).join("")
   least_width("{before}{gap}{after}") - display_width(before) - display_width(after)

@@ -5,13 +5,15 @@ must only panic explicitly
 import ./clashes { all_differ, settle_clashes }
 import ./entry { Entry }
 import ./label { Label }
-import ./style { Style, Token, only_equal_labels_print_alike, printed, printed_reads_back, tokens }
-import ./wholes { is_other_name }
+import ./style {
+  Style, Token, only_equal_labels_print_alike, printed, printed_reads_back, printed_whole, tokens,
+}
+import ./wholes { is_other_name, marked_label_spells_no_other, spells_another }
 
 // Returns what `shorten` answers for each entry. `names` has their names as they were given.
 internal fn print_labels(
   entries: [Entry<Text>],
-  names: Set<Text>,
+  names: [Text],
   style: Style,
   trim_ends: Bool,
 ) -> List<Text> {
@@ -23,12 +25,15 @@ internal fn print_labels(
     all_differ(result)
   }
 
+  claim every at, entry in entries { not spells_another(result[at], entry.name, names, style) }
   claim if trim_ends {
     every at, entry in entries {
-      result[at] == printed_trimmed(style, entry.label) or any other in 0..entries.size {
-        other != at
-          and printed_trimmed(style, entries[other].label) == printed_trimmed(style, entry.label)
-      }
+      result[at] == printed_trimmed(style, entry.label)
+        or spells_another(printed_trimmed(style, entry.label), entry.name, names, style)
+        or any other in 0..entries.size {
+          other != at
+            and printed_trimmed(style, entries[other].label) == printed_trimmed(style, entry.label)
+        }
     }
   }
 
@@ -51,12 +56,23 @@ internal fn print_labels(
     trimmed_print_has_no_end_gaps(style, a.label, b)
   }
 
+  prove every entry in entries {
+    every name in names {
+      if printed(style, tokens(entry.label)) == printed_whole(style, name) {
+        entry.name == name.text_parts(style.separator)
+      }
+    }
+  } by {
+    marked_label_spells_no_other(style, entry, name)
+  }
+
   marked = entries.map(entry => style.format(entry.label))
   if not trim_ends { return marked }
 
+  known = Set.of(names)
   wanted = List.filled_by(entries.size, at => {
     text = style.format(trimmed(entries[at].label))
-    if is_other_name(text, entries[at].name, names, style) { copy marked[at] } else { text }
+    if is_other_name(text, entries[at].name, known, style) { copy marked[at] } else { text }
   })
 
   // Labels such as "f" and "…/f" differ only in their end marks, so they have to keep them.

@@ -17,6 +17,7 @@ import ./rounds { Rounds, leads_to }
 import ./showing { shows_label }
 import ./style as style_module { only_equal_labels_print_alike, printed, printed_whole, tokens }
 import ./titles as titles_module { fit_entries }
+import ./wholes { marked_label_spells_no_other }
 
 pub type BadQuotes = style_module.BadQuotes
 pub type BadStyle = style_module.BadStyle
@@ -207,11 +208,14 @@ pub fn shorten(
       and Labels.new(names.map(name => style.split(name)), is_required, from) returns labels {
     every at, name in names {
       labels.label_of(style.split(name)) is some(label)
-        and (result[at] == printed_trimmed(style, label) or any other in labels.entries {
-          other.name != style.split(name)
-            and (printed_trimmed(style, other.label) == printed_trimmed(style, label)
-              or printed_whole(style, other.name) == printed_trimmed(style, label))
-        })
+        and (result[at] == printed_trimmed(style, label)
+          or (any other in names {
+            other != name and printed_whole(style, other) == printed_trimmed(style, label)
+          })
+          or any other in labels.entries {
+            other.name != style.split(name)
+              and printed_trimmed(style, other.label) == printed_trimmed(style, label)
+          })
     }
   }
 
@@ -223,7 +227,7 @@ pub fn shorten(
   // No answer is another name, printed whole.
   claim every at, answer in result {
     every name in names {
-      if answer == printed_whole(style, style.split(name)) { name == names[at] }
+      if answer == printed_whole(style, name) { name == names[at] }
     }
   }
 
@@ -236,7 +240,7 @@ pub fn shorten(
       every i in 0..j { labels.entries[i].label != labels.entries[j].label }
     }
 
-    answers = print_labels(labels.entries, Set.of(names), style, trim_ends)
+    answers = print_labels(labels.entries, names, style, trim_ends)
     prove every name in split_names {
       0 <= labels.position_of(name) < answers.size
         and labels.entries[labels.position_of(name)].name == name
@@ -253,6 +257,16 @@ pub fn shorten(
     }
   } by {
     only_equal_labels_print_alike(style, a.label, b.label)
+  }
+
+  prove every entry in labels.entries {
+    every name in names {
+      if printed(style, tokens(entry.label)) == printed_whole(style, name) {
+        entry.name == name.text_parts(style.separator)
+      }
+    }
+  } by {
+    marked_label_spells_no_other(style, entry, name)
   }
 
   // Only a user's `claim never panics` needs this step, so keep it if `--prune` takes it out.
@@ -297,7 +311,7 @@ pub fn fit(
   claim if succeeds {
     every at, title in result.all {
       every name in names {
-        if title.text == printed_whole(style, style.split(name)) { name == names[at] }
+        if title.text == printed_whole(style, name) { name == names[at] }
       }
     }
   }
@@ -331,8 +345,7 @@ pub fn fit(
 
   split_names = names.map(name => style.split(name))
   labels = Labels.new(split_names, is_required, from)
-  titles =
-    fit_entries(labels.entries, Set.of(names), style, is_required, width, from, fill, trim_ends)
+  titles = fit_entries(labels.entries, names, style, is_required, width, from, fill, trim_ends)
   positions = split_names.map(name => labels.position_of(name))
   prove every at, position in positions {
     0 <= position < titles.size and labels.entries[position].name == split_names[at]

@@ -46,9 +46,11 @@ pub spec fn printed(style: Style, all: [Token]) -> [u8] {
 }
 
 // All of a name's parts, quoted as usual.
-pub spec fn printed_whole(style: Style, name: [Text]) -> [u8] {
-  printed(style, name.map(part => Token.word(part.bytes)))
+pub spec fn printed_whole(style: Style, name: Str) -> [u8] {
+  printed(style, words(name.text_parts(style.separator)))
 }
+
+pub spec fn words(parts: [List<u8>]) -> [Token] { parts.map(part => Token.word(part)) }
 
 // Reads what follows an opening quote, and returns the word and what follows its closing quote.
 pub spec fn read_quoted(text: [u8]) -> ([u8], [u8]) fails BadQuotes {

@@ -8,7 +8,7 @@ part printing, proofs/style
 import ./label { Label, Piece }
 
 internal const quote = "\""
-const doubled_quote = "\"\""
+internal const doubled_quote = "\"\""
 
 // What goes between a label's pieces, and what stands for a gap.
 pub type Style { pub readonly separator: Text, pub readonly gap: Text }

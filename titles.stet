@@ -11,7 +11,7 @@ import ./fill { fill_to_fit }
 import ./refine { End }
 import ./showing { shows_label }
 import ./style { Style }
-import ./wholes { is_other_name }
+import ./wholes { is_other_name, spells_another }
 import ./widths { fits }
 
 // A title that's too wide is what `shorten` answers for its name.
@@ -52,7 +52,7 @@ pub fn Titles.resolve(self, title: Str) -> Str? {
 // Returns a different title for each entry. `names` has their names as they were given.
 internal fn fit_entries(
   entries: [Entry<Text>],
-  names: Set<Text>,
+  names: [Text],
   style: Style,
   is_required: fn([Text], Int) -> Bool,
   width: Int,
@@ -67,6 +67,10 @@ internal fn fit_entries(
     every j in 0..result.size {
       every i in 0..j { result[i].text != result[j].text }
     }
+  }
+
+  claim every at, title in result {
+    not spells_another(title.text, entries[at].name, names, style)
   }
 
   claim every title in result { title.is_too_wide == (display_width(title.text) > width) }
@@ -87,15 +91,16 @@ internal fn fit_entries(
 
   // End marks may tell two picks apart. If they have their marks already, picking again can't help.
   repeated = if trim_ends { repeated_texts(picks) } else { Set<Text>() }
+  known = Set.of(names)
   wanted = List.filled_by(entries.size, at => {
     entry = entries[at]
     first = picks[at]
-    if not repeated.has(first) and not is_other_name(first, entry.name, names, style) {
+    if not repeated.has(first) and not is_other_name(first, entry.name, known, style) {
       return first
     }
 
     second = pick_title(entry, labels[at], style, is_required, width, from, fill, trim_ends: false)
-    if is_other_name(second, entry.name, names, style) { copy labels[at] } else { second }
+    if is_other_name(second, entry.name, known, style) { copy labels[at] } else { second }
   })
 
   settle_clashes(wanted, labels).map(text => Title { text, is_too_wide: not fits(text, width) })
