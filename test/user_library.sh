@@ -47,3 +47,27 @@ with refuses(tabs.BadStyle, "can't be empty"):
 with refuses(tabs.BadQuotes, "has to end with a quote"):
     tabs.count_pieces('"a')
 END
+
+# Whatever any public call can fail with has to cross over too, in any language.
+refusals=$(stet doc "$package/labels.stet" --quiet | sed -n 's/^pub fn .* fails //p' | tr '|' ' ')
+test -n "$refusals"
+for refusal in $refusals; do
+  cat > passing.stet <<END
+import you/labels { $refusal }
+
+export fn pass_on(take refusal: $refusal) fails $refusal { fail refusal }
+END
+
+  stet check passing.stet --lib python,rust,go,c
+done
+
+# So does the plain data that the calls take and return.
+cat > passing.stet <<'END'
+import you/labels { End, Label, Title }
+
+export fn pass_on(from: End, label: Label<Text>, title: Title) -> (End, Label<Text>, Title) {
+  (from, label, title)
+}
+END
+
+stet check passing.stet --lib python,rust,go,c
