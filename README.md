@@ -68,6 +68,8 @@ demo/main.stet is a longer program to start from.
 
 `is_required(name, at)` says whether the part at that position must show. `last_part`, `first_part` and `no_part` are ready to use. `from` is the end that's tried first, which is `:last` unless you pass `:first`.
 
+If you release your own code as a library for another language, its `export fn`s can fail with `BadStyle`, `BadWidth` and `BadQuotes`, and can take or return an `End`, a `Label` or a `Title`. To pass a `Style`, a `Labels` or a `Titles`, keep it in a private field of your own type.
+
 A trailing separator makes an empty part, so with `last_part`, `shop/docs/` can be labeled `…/`. To avoid that, require the last part that isn't empty.
 
 ```stet
@@ -208,4 +210,4 @@ No rule rests on a check at run time.
 - With `trim_ends`, that a title which fits loses its end marks when it should, and that when labels differ only in their end marks, every one of them keeps its marks.
 - `last_part`, `first_part` and `no_part`, and which reason is given for a refused style or width.
 - The examples on this page, which test/readme.sh releases and runs, and large sets, which test/large.stet runs. It prints their times, and sets no limit on them.
-- That your own project can be proved and released. test/user_parts.sh tries one that has no claims. slow/user_claims.sh tries one that relies on ours, and has to be run by hand after a change to the proofs.
+- That your own project can be proved and released. test/user_parts.sh tries one that has no claims, and test/user_library.sh one that Python calls. slow/user_claims.sh tries one that relies on ours, and has to be run by hand after a change to the proofs.

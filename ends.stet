@@ -4,10 +4,10 @@ must only panic explicitly
 
 import ./clashes { all_differ, settle_clashes }
 import ./entry { Entry }
-import ./label { Label }
 import ./style {
   Style, Token, only_equal_labels_print_alike, printed, printed_reads_back, printed_whole, tokens,
 }
+import ./values { Label }
 import ./wholes { is_other_name, marked_label_spells_no_other, spells_another }
 
 // Returns what `shorten` answers for each entry. `names` has their names as they were given.

@@ -2,7 +2,8 @@
 
 must only panic explicitly
 
-import ./label { Label, abbreviate, abbreviation }
+import ./label { abbreviate, abbreviation }
+import ./values { Label }
 
 // `is_shown` says which of the name's parts are in the label.
 pub type Entry<Part: Owned + Key + Copy> {

@@ -5,9 +5,9 @@ must only panic explicitly
 import ./ends { print_label }
 import ./entry { Entry }
 import ./label { abbreviate }
-import ./refine { End }
 import ./showing { is_filled, prints }
 import ./style { Style }
+import ./values { End }
 import ./widths { fits, least_label_width, least_part_width, least_width }
 
 // Returns the title that reveals the longest run of hidden parts and fits, or none if none fits.

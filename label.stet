@@ -1,12 +1,8 @@
-// What a label is, and how one is made from a name and a choice of its parts.
+// How a label is made from a name and a choice of its parts.
 
 must only panic explicitly
 
-// A gap stands for one or more hidden parts.
-pub type Piece<Part: Owned> = part(Part) | gap
-
-// A name with some of its parts hidden.
-pub data Label<Part: Owned> { pieces: List<Piece<Part>> }
+import ./values { Label, Piece }
 
 // Keeps the parts that are marked as shown, and puts one gap for each stretch of the others.
 pub fn abbreviate<Part: Owned + Copy>(name: [Part], is_shown: [Bool]) -> Label<Part> {

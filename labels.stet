@@ -10,24 +10,24 @@ must only panic explicitly
 import unicode { display_width }
 import ./ends { is_print_of, print_labels, printed_trimmed }
 import ./entry as entry_module
-import ./label as label_module
 import ./proofs/order { names_are_ordered }
 import ./refine as refinement
 import ./rounds { Rounds, leads_to }
 import ./showing { shows_label }
 import ./style as style_module { only_equal_labels_print_alike, printed, printed_whole, tokens }
 import ./titles as titles_module { fit_entries }
+import ./values
 import ./wholes { marked_label_spells_no_other }
 
-pub type BadQuotes = style_module.BadQuotes
-pub type BadStyle = style_module.BadStyle
-pub type BadWidth = titles_module.BadWidth
-pub type End = refinement.End
+pub type BadQuotes = values.BadQuotes
+pub type BadStyle = values.BadStyle
+pub type BadWidth = values.BadWidth
+pub type End = values.End
 pub type Entry<Part: Owned + Key + Copy> = entry_module.Entry<Part>
-pub type Label<Part: Owned> = label_module.Label<Part>
-pub type Piece<Part: Owned> = label_module.Piece<Part>
+pub type Label<Part: Owned> = values.Label<Part>
+pub type Piece<Part: Owned> = values.Piece<Part>
 pub type Style = style_module.Style
-pub type Title = titles_module.Title
+pub type Title = values.Title
 pub type Titles = titles_module.Titles
 
 // A set of names and their labels. It never changes, since one more name can change other labels.

@@ -6,21 +6,8 @@
 must only panic explicitly
 
 import ./entry { Entry, whole_label_is_unique }
-import ./label { Label }
 import ./rounds { Rounds, has_stood_alone, leads_to, shows_one_more, stands_alone }
-
-// The end of a name whose parts are revealed first, and at which names are lined up to compare
-// them.
-pub type End = first | last
-
-internal fn End.position(self, depth: Size, size: Size) -> Size {
-  require depth < size
-
-  match self {
-    :first => depth
-    :last => size - 1 - depth
-  }
-}
+import ./values { End, Label }
 
 // The names that have the same label in one round. `is_shared` says, by depth, where they all have
 // the same part as the entry at `first`. It's empty for a group of one, which shares nothing.

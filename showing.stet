@@ -2,8 +2,9 @@
 
 import ./ends { is_print_of }
 import ./entry { Entry }
-import ./label { Label, abbreviation }
+import ./label { abbreviation }
 import ./style { Style }
+import ./values { Label }
 
 // The title shows every part that the label shows, in order, and clips none that's required.
 pub spec fn shows_label(

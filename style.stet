@@ -5,7 +5,7 @@ must only panic explicitly
 
 part printing, proofs/style
 
-import ./label { Label, Piece }
+import ./values { BadQuotes, BadStyle, Label, Piece }
 
 internal const quote = "\""
 internal const doubled_quote = "\"\""
@@ -14,28 +14,6 @@ internal const doubled_quote = "\"\""
 pub type Style { pub readonly separator: Text, pub readonly gap: Text }
   where not separator.is_empty()
   claim are_good_marks(@separator, @gap)
-
-// Each of these would let two labels print the same.
-pub type BadStyle = empty_mark | quote_in_mark | separator_in_gap
-
-BadStyle is Shown {
-  fn text(self) -> Text {
-    match self {
-      :empty_mark => "the separator and the gap mark can't be empty"
-      :quote_in_mark => "the separator and the gap mark can't contain a double quote"
-      :separator_in_gap => "the gap mark can't contain the separator, or run into it"
-    }
-  }
-}
-
-// A quoted part isn't closed, or is followed by something other than the separator.
-pub data BadQuotes {}
-
-BadQuotes is Shown {
-  fn text(self) -> Text {
-    "a quoted part has to end with a quote, before the next separator"
-  }
-}
 
 pub fn Style.new(separator: Str, gap: Str = "…") -> Style fails BadStyle {
   claim never panics

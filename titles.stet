@@ -8,24 +8,14 @@ import ./clip { clip_to_fit }
 import ./ends { is_print_of, print_labels }
 import ./entry { Entry }
 import ./fill { fill_to_fit }
-import ./refine { End }
 import ./showing { shows_label }
 import ./style { Style }
+import ./values { End, Title }
 import ./wholes { is_other_name, spells_another }
 import ./widths { fits }
 
-// A title that's too wide is what `shorten` answers for its name.
-pub data Title { text: Text, is_too_wide: Bool }
-
 // `all` has a title for each name, in the order that the names were given.
 pub type Titles { pub readonly all: List<Title>, names: Map<Text, Text> }
-
-// The width was below 1.
-pub data BadWidth { width: Int }
-
-BadWidth is Shown {
-  fn text(self) -> Text { "the width has to be at least 1 column, but it's {@width}" }
-}
 
 internal fn Titles.new(names: [Text], take all: List<Title>) -> Titles {
   require all.size == names.size

@@ -3,10 +3,10 @@
 must only panic explicitly
 
 import ./entry { Entry }
-import ./label { Label, Piece }
 import ./style {
   Style, Token, field_of, printed, printed_reads_back, printed_whole, quote, tokens, words,
 }
+import ./values { Label, Piece }
 
 // Whether this text is one of the names printed whole, other than the one whose parts are `own`.
 // Printing every name to compare with would slow each call, so this prints just the one that it

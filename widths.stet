@@ -8,8 +8,8 @@
 must only panic explicitly
 
 import unicode { display_width }
-import ./label { Label }
 import ./style { Style }
+import ./values { Label }
 
 // It joins a skin tone or a zero-width joiner that follows it, and a joiner that comes before it.
 const emoji = "👍"
