@@ -98,8 +98,6 @@ So a label isn't always the shortest possible. It isn't a wildcard pattern eithe
 
 In print, a part goes in double quotes if it could be misread, as in `"…"/"a/b"`. Labels print differently so long as different parts do.
 
-Labeling 200,000 paths takes about 1.5 seconds, and `shorten` takes about 2.5. At worst, a name takes time in proportion to its number of parts times its size in bytes. Two names of 16,000 and 16,001 slashes take 4 seconds, so limit the length of names that come from strangers.
-
 ## Fitting titles to a width
 `fit` takes what `shorten` does, and a width in a terminal's columns, where `…` takes one and `東` takes two. With `fill: true`, it also uses spare room to show more of each name.
 
@@ -134,8 +132,6 @@ Each name takes the first of these that fits, counting separators, gap marks and
 
 Resolve a title with the `Titles` that it came from, since `style.parse` would read a clipped part as a whole one.
 
-Fitting 200,000 paths takes 2 to 3 seconds, filled or not, and a name of a million bytes adds about 0.1 to its labeling. The exception is a long name whose width can't be added up piece by piece, because its parts join an emoji beside them, or because a clip runs into a separator of several characters. That can take quadratic time: 10 seconds for 16,000 parts that each end in a zero-width joiner.
-
 Widths come from Stet's `unicode` library, so `stet release` gives any program that imports this package a licenses.txt to ship, for Unicode's tables.
 
 ## Leaving off the end marks
@@ -166,6 +162,13 @@ index.md  …/index.md  faq.md
 A gap between two parts always stays, and what's left is quoted as usual, so a lone empty part is `""`. A title is measured as it prints, so filling and clipping get the room that the marks took. Its label is what `shorten` answers with the same option, and if that keeps its marks, so does a clip of it.
 
 `Labels`, `style.format` and `style.parse` don't have the option. So `labels.resolve` won't find an answer that has lost its marks. Use `titles.resolve`, or the answer's position.
+
+## How long it takes
+For 200,000 paths, labeling takes about 1.5 seconds, `shorten` about 2.5 and `fit` about 3.
+
+**To keep any one name from stalling a call, limit names to 2,000 bytes.** The slowest name of that size that we could build takes about 0.2 seconds, in any call and with any options. The times of a set's names add up.
+
+Longer names work too, and most are fast: a part of a million bytes takes about 0.1 seconds. But at worst, the time grows with the square of a name's size. Two names of 16,000 and 16,001 slashes take 4 seconds to label. Fitting can grow in the same way with unusual marks, such as a separator that can be part of an emoji.
 
 ## What's proved
 For `Labels`, with any names, any choice of required parts and either end:
@@ -209,5 +212,5 @@ No rule rests on a check at run time.
 - That the order of the names, and repeats among them, make no difference to titles.
 - With `trim_ends`, that a title which fits loses its end marks when it should, and that when labels differ only in their end marks, every one of them keeps its marks.
 - `last_part`, `first_part` and `no_part`, and which reason is given for a refused style or width.
-- The examples on this page, which test/readme.sh releases and runs, and large sets, which test/large.stet runs. It prints their times, and sets no limit on them.
+- The examples on this page, which test/readme.sh releases and runs, and large sets, which test/large.stet runs. It prints their times, and limits only those of a few awkward names.
 - That your own project can be proved and released. test/user_parts.sh tries one that has no claims, and test/user_library.sh one that Python calls. slow/user_claims.sh tries one that relies on ours, and has to be run by hand after a change to the proofs.

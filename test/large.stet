@@ -77,6 +77,25 @@ fn check_fitted_in_a_second(set: Str, folder: Str) {
   if Clock.monotonic() - start >= 1s { fail TooSlow { set } }
 }
 
+// README.md says that a name of up to this many bytes is never slow.
+const quick_size = 2_000
+
+// Fits two names that repeat this unit up to that size. Each takes 0.2 seconds at most, so the
+// limit leaves room for a slow machine.
+fn check_quick_size(set: Str, style: Style, unit: Str) {
+  ending = "é{style.separator}f"
+  count = (quick_size - ending.size) / unit.size
+  names: List<Text> = [unit.repeat(count) + ending, unit.repeat(count - 1) + ending]
+
+  start = Clock.monotonic()
+  titles = labels.fit(names, style, last_part, 1, fill: true, trim_ends: true)
+  elapsed = Clock.monotonic() - start
+
+  if titles.resolve(titles.all[0].text) != names[0][..] { fail WrongLabel { set } }
+  if elapsed >= 2s { fail TooSlow { set } }
+  Console.print("{set}: 2 names of {quick_size} bytes fitted in {elapsed}")
+}
+
 // Paths of 4 to 12 parts, in which many files have the same name.
 fn source_tree(count: Size) -> List<List<Text>> {
   var rng = random.new(1)
@@ -120,6 +139,10 @@ fn main() {
 
   check_fitted_in_a_second("joiners that join nothing", "a\u{200b}\u{200d}".repeat(4_000))
   check_fitted_in_a_second("skin tones that join nothing", "\u{1}\u{1f3fd}".repeat(8_000))
+
+  // These are the slowest kinds that are known, and take time in proportion to their size squared.
+  check_quick_size("nothing but separators", Style("/"), "/")
+  check_quick_size("a gap mark that joins emoji", Style("\t", "\u{200d}"), "\r")
 
   check_shortened("a source tree, trimmed", paths, trim_ends: true)
   check_shortened("all in pairs that keep their marks", clashing_pairs(100_000), trim_ends: true)
