@@ -121,14 +121,21 @@ fn main() {
 …/server/…/main.rs (too wide)  …/client/…/main.rs (too wide)  …/src/cart.rs
 ```
 
-Each name takes the first of these that fits, counting separators, gap marks and quotes:
+Each name picks the first of these that fits, counting separators, gap marks and quotes:
 1. **Filled**, if you asked. It reveals the longest run of its hidden parts that fits, starting from the end that's tried first.
 2. **The label**, as `shorten` prints it.
 3. **Clipped.** Each shown part that isn't required becomes its first k characters, the gap mark and its last k, wherever that prints narrower. k is the largest that fits, and at least 2. An accent stays with its letter.
 
+If none fits, it picks the label. Then all the names take each of these steps at once:
+1. A name whose pick is also another name's pick, or is another name printed whole, picks once more. This time a filled or clipped title keeps its end marks, which only matters with `trim_ends`.
+2. A pick that's still another name printed whole becomes the label.
+3. Names with the same title all go back to their labels, until no two match.
+
+A name *printed whole* is all of its parts, quoted as usual. So a title never spells another name in the set, and with `fill`, a name that fits whole shows whole.
+
 **A title stays too wide** in two cases, and is then the whole label, with `is_too_wide` set:
-- None of the three fits. A required part is never clipped, so a long file name can cause this.
-- Its label doesn't fit, and another name came out with the same title. All such names go back to their labels, until no two match. At width 16, `backup-monday-full/db.sql` and `backup-friday-full/db.sql` would both be `back…full/db.sql`, so both stay whole.
+- Nothing fits. A required part is never clipped, so a long file name can cause this.
+- Its label doesn't fit, and those steps sent it back there. At width 16, `backup-monday-full/db.sql` and `backup-friday-full/db.sql` would both be `back…full/db.sql`, so both stay whole.
 
 Resolve a title with the `Titles` that it came from, since `style.parse` would read a clipped part as a whole one.
 
@@ -159,7 +166,9 @@ index.md  …/index.md  faq.md
 
 **Names keep their end marks if nothing else tells their labels apart,** as in the last line. Otherwise two tabs would both read `index.md`.
 
-A gap between two parts always stays, and what's left is quoted as usual, so a lone empty part is `""`. A title is measured as it prints, so filling and clipping get the room that the marks took. Its label is what `shorten` answers with the same option, and if that keeps its marks, so does a clip of it.
+**A name also keeps them if its answer would be another name in the set,** printed whole. Beside `shop/api/views.py`, the label `…/shop/api/views.py` keeps its mark, or it would name the wrong file. In both cases the marks stay even if they make a title too wide.
+
+A gap between two parts always stays, and what's left is quoted as usual, so a lone empty part is `""`. A title is measured as it prints, so filling and clipping get the room that the marks took. Its label is what `shorten` answers with the same option, and if that keeps its marks, so does a clip of it. Titles that would match without their marks try again with them. At width 16, `backup-monday-full/db.sql` and `old/backup-friday-full/db.sql` give `back…full/db.sql` and `…/bac…ull/db.sql`.
 
 `Labels`, `style.format` and `style.parse` don't have the option. So `labels.resolve` won't find an answer that has lost its marks. Use `titles.resolve`, or the answer's position.
 
@@ -185,12 +194,14 @@ For `Style`:
 
 For `shorten`, with any texts, style, required parts and end:
 - It ends without a panic, and each answer is the printed label of the name in the same position.
-- With `trim_ends`, an answer loses its end marks, unless they're all that tells its label from another name's. It never loses a part, or a gap between two parts.
+- With `trim_ends`, an answer loses its end marks, unless they're all that tells its label from another name's, or it would be another name without them. It never loses a part, or a gap between two parts.
 - Two answers are the same exactly when their names are, with `trim_ends` or without.
+- No answer is another name in the set, printed whole.
 
 For `fit`, with any texts, style, required parts, width and end, filled or not, and with `trim_ends` or without:
 - It ends without a panic, and fails exactly when the width is below 1.
 - Two titles are the same exactly when their names are. Each resolves to the name in the same position, and no other text resolves.
+- No title is another name in the set, printed whole.
 - A title is marked too wide exactly when `unicode.display_width` says that it's wider than the width, and then it's what `shorten` answers with the same `trim_ends`.
 - A title has every part that the label shows, in order, and each required part is whole. Any other part may be clipped. That a clip keeps any of the part's characters is only tested.
 
@@ -208,7 +219,8 @@ No rule rests on a check at run time.
 
 ### What's only tested
 - Which part a name reveals next. That includes hiding shared parts, obeying `from`, and how short a label ends up. The tests compare it with a slow, simple version of the rules.
-- Which title a name gets: that it's filled or clipped whenever it should be, how far, and that a clip keeps at least two whole characters at each end. The tests compare it with a slow version too, at every width.
+- Which title a name gets: that it's filled or clipped whenever it should be, how far, when it picks again, and that a clip keeps at least two whole characters at each end. The tests compare it with a slow version too, at every width.
+- That with `fill`, a name that fits whole shows whole.
 - That the order of the names, and repeats among them, make no difference to titles.
 - With `trim_ends`, that a title which fits loses its end marks when it should, and that when labels differ only in their end marks, every one of them keeps its marks.
 - `last_part`, `first_part` and `no_part`, and which reason is given for a refused style or width.
