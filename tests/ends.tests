@@ -46,6 +46,22 @@ test "a gap between two parts stays, even if one is empty" {
   expect shorten(["shop/docs/"], Style("/"), both_ends, trim_ends: true) == ["shop/…/"]
 }
 
+test "an absolute path's answer can be just the empty part before its first separator" {
+  paths: List<Text> = ["/etc/hosts", "notes/todo.md"]
+  expect shorten(paths, Style("/"), first_part, trim_ends: true) == [`""`, "notes"]
+  expect shorten(paths, Style("/"), first_part) == ["/…", "notes/…"]
+}
+
+test "the stacks of a recursion show whole, except for the deepest" {
+  stacks = List.filled_by(4, depth => "main" + ";walk".repeat(depth + 1))
+  expect shorten(stacks, Style(";"), last_part, trim_ends: true)
+    == ["main;walk", "main;walk;walk", "main;walk;walk;walk", "walk;walk;walk;walk"]
+}
+
+test "parts that look the same are different if their bytes are" {
+  expect shortened(["a/caf\u{e9}.md", "b/cafe\u{301}.md"]) == ["caf\u{e9}.md", "cafe\u{301}.md"]
+}
+
 test "names that differ only in their end marks keep them, and the others don't" {
   expect shortened(["main.rs", "src/main.rs", "src/cart.rs"]) == ["main.rs", "…/main.rs", "cart.rs"]
   expect shortened(["", "/"]) == [`""`, "…/"]
@@ -64,6 +80,12 @@ const views: List<Text> = [
 test "a name keeps its end marks if it would be another name without them" {
   expect shorten(views, Style("/"), last_part, :first, trim_ends: true)
     == ["…/shop/api/views.py", "api/views.py", "shop/admin/views.py"]
+}
+
+test "an answer is compared with other names as they print, quotes and all" {
+  paths: List<Text> = ["shop/shop/…/views.py", "shop/…/views.py", "shop/shop/admin/views.py"]
+  expect shorten(paths, Style("/"), last_part, :first, trim_ends: true)
+    == [`…/shop/"…"/views.py`, `"…"/views.py`, "shop/admin/views.py"]
 }
 
 fn spelled(titles: Titles) -> List<Text> {
@@ -108,6 +130,12 @@ test "a label that keeps its end marks is measured and clipped with them, but fi
   expect fitted(["f", "a/b/f"], 3, fill: true) == ["f", "b/f"]
 }
 
+test "a title keeps the end marks that tell it from another's, even if it's too wide" {
+  paths: List<Text> = ["src/lib.rs", "core/tests/lib.rs", "core/src/lib.rs"]
+  expect fitted(paths, 12) == ["src/lib.rs", "tests/lib.rs", "…/src/lib.rs"]
+  expect fitted(paths, 11) == ["src/lib.rs", "tests/lib.rs (too wide)", "…/src/lib.rs (too wide)"]
+}
+
 test "a title keeps the end marks that stop it from being another name, even if it's too wide" {
   titles = fit(views, Style("/"), last_part, 19, :first, trim_ends: true)
   expect spelled(titles) == ["…/shop/api/views.py", "api/views.py", "shop/admin/views.py"]
@@ -135,6 +163,21 @@ test "a name that would fill to another name picks again, with its end marks" {
   (width, second) =
     each((17, "…/ba…nd/…/api.md"), (18, "…/backend/…/api.md"), (19, "…/backend/v1/api.md"))
   expect fitted(paths, width, fill: true) == ["backend/v1/api.md", second, "old/web/v1/api.md"]
+}
+
+test "a name that would fill to another name from the first end takes its label, until more fits" {
+  names: List<Text> = ["prod.eu.cpu", "prod.eu.cpu.user.max", "prod.us.cpu"]
+  (width, second) = each((11, "eu.*.user"), (13, "eu.*.user"), (16, "prod.eu.cpu.user"))
+  expect spelled(fit(names, Style(".", "*"), no_part, width, :first, fill: true, trim_ends: true))
+    == ["prod.eu.cpu", second, "prod.us.cpu"]
+}
+
+test "a repeated name is no reason to pick again" {
+  friday = "old/backup-friday-full/db.sql"
+  paths: List<Text> = [friday, "old/new/db.sql", friday]
+  expect fitted(paths, 16) == ["back…full/db.sql", "new/db.sql", "back…full/db.sql"]
+  expect fitted(paths + ["backup-monday-full/db.sql"], 16)
+    == ["…/bac…ull/db.sql", "new/db.sql", "…/bac…ull/db.sql", "back…full/db.sql"]
 }
 
 test "names that clip alike without their end marks pick again, with them" {
