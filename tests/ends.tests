@@ -1,18 +1,7 @@
 // Examples of leaving the gap marks off the ends.
 
-import labels { End, Label, Piece, Style, Titles, first_part, fit, last_part, no_part, shorten }
-
-const shop: List<Text> = [
-  "shop/server/src/main.rs",
-  "shop/client/src/main.rs",
-  "shop/client/src/cart.rs",
-]
-
-const metrics: List<Text> = [
-  "prod.eu.checkout.latency.p99",
-  "prod.us.checkout.latency.p99",
-  "prod.us.search.errors.count",
-]
+import labels { End, Label, Piece, Style, first_part, fit, last_part, no_part, shorten }
+import ./examples { fitted, metrics, shop, spelled }
 
 fn shortened(paths: [Text]) -> List<Text> { shorten(paths, Style("/"), last_part, trim_ends: true) }
 
@@ -88,14 +77,6 @@ test "an answer is compared with other names as they print, quotes and all" {
     == [`…/shop/"…"/views.py`, `"…"/views.py`, "shop/admin/views.py"]
 }
 
-fn spelled(titles: Titles) -> List<Text> {
-  titles.all.map(title => if title.is_too_wide { "{title.text} (too wide)" } else { title.text })
-}
-
-fn fitted(paths: [Text], width: Int, fill: Bool = false) -> List<Text> {
-  spelled(fit(paths, Style("/"), last_part, width, fill: fill, trim_ends: true))
-}
-
 test "a title is measured without its end marks, and resolves by its exact text" {
   titles = fit(shop, Style("/"), last_part, 16, trim_ends: true)
   expect spelled(titles) == ["server/…/main.rs", "client/…/main.rs", "cart.rs"]
@@ -104,36 +85,41 @@ test "a title is measured without its end marks, and resolves by its exact text"
 }
 
 test "clipping gets the room that the marks took, and a title that's too wide has none either" {
-  expect fitted(shop, 15) == ["se…er/…/main.rs", "cl…nt/…/main.rs", "cart.rs"]
-  expect fitted(shop, 14)
+  expect fitted(shop, 15, trim_ends: true) == ["se…er/…/main.rs", "cl…nt/…/main.rs", "cart.rs"]
+  expect fitted(shop, 14, trim_ends: true)
     == ["server/…/main.rs (too wide)", "client/…/main.rs (too wide)", "cart.rs"]
 }
 
 test "filling gets that room too, from either end" {
-  expect fitted(shop, 18, fill: true)
+  expect fitted(shop, 18, fill: true, trim_ends: true)
     == ["server/src/main.rs", "client/src/main.rs", "client/src/cart.rs"]
-  expect fitted(shop, 17, fill: true) == ["server/…/main.rs", "client/…/main.rs", "src/cart.rs"]
+  expect fitted(shop, 17, fill: true, trim_ends: true)
+    == ["server/…/main.rs", "client/…/main.rs", "src/cart.rs"]
   expect spelled(fit(metrics, Style(".", "*"), no_part, 16, :first, fill: true, trim_ends: true))
     == ["prod.eu.checkout", "prod.us.checkout", "prod.us.search"]
 }
 
 test "a lone empty part is measured with its quotes" {
-  expect fitted(["shop/docs/"], 2) == [`""`]
-  expect fitted(["shop/docs/"], 1) == [`"" (too wide)`]
+  expect fitted(["shop/docs/"], 2, trim_ends: true) == [`""`]
+  expect fitted(["shop/docs/"], 1, trim_ends: true) == [`"" (too wide)`]
 }
 
 test "a label that keeps its end marks is measured and clipped with them, but filled without" {
   paths: List<Text> = ["server/main.rs", "shop/server/main.rs", "client/main.rs"]
-  expect fitted(paths, 16) == ["server/main.rs", "…/server/main.rs", "client/main.rs"]
-  expect fitted(paths, 15) == ["server/main.rs", "…/se…er/main.rs", "client/main.rs"]
-  expect fitted(paths, 13) == ["se…er/main.rs", "…/server/main.rs (too wide)", "cl…nt/main.rs"]
-  expect fitted(["f", "a/b/f"], 3, fill: true) == ["f", "b/f"]
+  expect fitted(paths, 16, trim_ends: true)
+    == ["server/main.rs", "…/server/main.rs", "client/main.rs"]
+  expect fitted(paths, 15, trim_ends: true)
+    == ["server/main.rs", "…/se…er/main.rs", "client/main.rs"]
+  expect fitted(paths, 13, trim_ends: true)
+    == ["se…er/main.rs", "…/server/main.rs (too wide)", "cl…nt/main.rs"]
+  expect fitted(["f", "a/b/f"], 3, fill: true, trim_ends: true) == ["f", "b/f"]
 }
 
 test "a title keeps the end marks that tell it from another's, even if it's too wide" {
   paths: List<Text> = ["src/lib.rs", "core/tests/lib.rs", "core/src/lib.rs"]
-  expect fitted(paths, 12) == ["src/lib.rs", "tests/lib.rs", "…/src/lib.rs"]
-  expect fitted(paths, 11) == ["src/lib.rs", "tests/lib.rs (too wide)", "…/src/lib.rs (too wide)"]
+  expect fitted(paths, 12, trim_ends: true) == ["src/lib.rs", "tests/lib.rs", "…/src/lib.rs"]
+  expect fitted(paths, 11, trim_ends: true)
+    == ["src/lib.rs", "tests/lib.rs (too wide)", "…/src/lib.rs (too wide)"]
 }
 
 test "a title keeps the end marks that stop it from being another name, even if it's too wide" {
@@ -158,11 +144,12 @@ test "a name doesn't fill to another name, which shows whole" {
 
 test "a name that would fill to another name picks again, with its end marks" {
   paths: List<Text> = ["backend/v1/api.md", "old/backend/v1/api.md", "old/web/v1/api.md"]
-  expect fitted(paths, 16, fill: true)[1] == "…/ba…nd/…/api.md"
+  expect fitted(paths, 16, fill: true, trim_ends: true)[1] == "…/ba…nd/…/api.md"
 
   (width, second) =
     each((17, "…/ba…nd/…/api.md"), (18, "…/backend/…/api.md"), (19, "…/backend/v1/api.md"))
-  expect fitted(paths, width, fill: true) == ["backend/v1/api.md", second, "old/web/v1/api.md"]
+  expect fitted(paths, width, fill: true, trim_ends: true)
+    == ["backend/v1/api.md", second, "old/web/v1/api.md"]
 }
 
 test "a name that would fill to another name from the first end takes its label, until more fits" {
@@ -175,8 +162,9 @@ test "a name that would fill to another name from the first end takes its label,
 test "a repeated name is no reason to pick again" {
   friday = "old/backup-friday-full/db.sql"
   paths: List<Text> = [friday, "old/new/db.sql", friday]
-  expect fitted(paths, 16) == ["back…full/db.sql", "new/db.sql", "back…full/db.sql"]
-  expect fitted(paths + ["backup-monday-full/db.sql"], 16)
+  expect fitted(paths, 16, trim_ends: true)
+    == ["back…full/db.sql", "new/db.sql", "back…full/db.sql"]
+  expect fitted(paths + ["backup-monday-full/db.sql"], 16, trim_ends: true)
     == ["…/bac…ull/db.sql", "new/db.sql", "…/bac…ull/db.sql", "back…full/db.sql"]
 }
 
@@ -187,13 +175,17 @@ test "names that clip alike without their end marks pick again, with them" {
     "old/backup-monday-diff/db.sql",
   ]
 
-  expect fitted(paths, 16) == ["back…full/db.sql", "…/bac…ull/db.sql", "back…diff/db.sql"]
-  expect fitted(paths[..2], 16) == ["back…full/db.sql", "…/bac…ull/db.sql"]
+  expect fitted(paths, 16, trim_ends: true)
+    == ["back…full/db.sql", "…/bac…ull/db.sql", "back…diff/db.sql"]
+  expect fitted(paths[..2], 16, trim_ends: true) == ["back…full/db.sql", "…/bac…ull/db.sql"]
 }
 
 test "names that clip alike with their end marks too go back to their labels, without them" {
-  expect fitted(["old/backup-monday-full/db.sql", "old/backup-friday-full/db.sql"], 16)
-    == ["backup-monday-full/db.sql (too wide)", "backup-friday-full/db.sql (too wide)"]
+  expect fitted(
+    ["old/backup-monday-full/db.sql", "old/backup-friday-full/db.sql"],
+    16,
+    trim_ends: true,
+  ) == ["backup-monday-full/db.sql (too wide)", "backup-friday-full/db.sql (too wide)"]
 }
 
 // Follows the ticket's words: a gap stays only between two parts.

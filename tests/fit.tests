@@ -1,21 +1,8 @@
 // Examples of fitting titles to a width.
 
-import labels { BadWidth, Style, Titles, fit, last_part, no_part }
+import labels { BadWidth, Style, fit, last_part, no_part }
 import unicode { display_width }
-
-const shop: List<Text> = [
-  "shop/server/src/main.rs",
-  "shop/client/src/main.rs",
-  "shop/client/src/cart.rs",
-]
-
-fn spelled(titles: Titles) -> List<Text> {
-  titles.all.map(title => if title.is_too_wide { "{title.text} (too wide)" } else { title.text })
-}
-
-fn fitted(paths: [Text], width: Int) -> List<Text> {
-  spelled(fit(paths, Style("/"), last_part, width))
-}
+import ./examples { fitted, metrics, shop, spelled }
 
 test "a label that fits is the title" {
   expect fitted(shop, each(18, 30, Int.max_value()))
@@ -54,14 +41,14 @@ test "only a title's exact text resolves" {
 }
 
 test "a long part is clipped, with as many characters kept as fit" {
-  metrics: List<Text> = [
+  pods: List<Text> = [
     "prod.eu.checkout-service-7d9f8b6c5d-szprk.http.p50",
     "prod.eu.checkout-service-7d9f8b6c5d-szprk.http.p99",
     "prod.eu.checkout-service-7d9f8b6c5d-m625h.http.p50",
     "prod.eu.checkout-service-7d9f8b6c5d-m625h.http.p99",
   ]
 
-  expect spelled(fit(metrics, Style(".", "*"), last_part, 24)) == [
+  expect spelled(fit(pods, Style(".", "*"), last_part, 24)) == [
     "*.checkou*d-szprk.*.p50",
     "*.checkou*d-szprk.*.p99",
     "*.checkou*d-m625h.*.p50",
@@ -135,39 +122,29 @@ test "a clip that only saves the quotes still counts" {
   expect spelled(fit(["xabc"], Style("abcabc"), no_part, 5)) == ["xa…bc"]
 }
 
-fn filled(paths: [Text], width: Int) -> List<Text> {
-  spelled(fit(paths, Style("/"), last_part, width, fill: true))
-}
-
 test "filling reveals parts while there's room, and a name that fits whole shows whole" {
-  expect filled(shop, 20)
+  expect fitted(shop, 20, fill: true)
     == ["…/server/src/main.rs", "…/client/src/main.rs", "…/client/src/cart.rs"]
-  expect filled(shop, each(23, Int.max_value())) == shop
+  expect fitted(shop, each(23, Int.max_value()), fill: true) == shop
 }
 
 test "filling starts from the end that's tried first" {
-  metrics: List<Text> = [
-    "prod.eu.checkout.latency.p99",
-    "prod.us.checkout.latency.p99",
-    "prod.us.search.errors.count",
-  ]
-
   expect spelled(fit(metrics, Style(".", "*"), no_part, 22, :first, fill: true))
     == ["prod.eu.checkout.*", "prod.us.checkout.*", "prod.us.search.*"]
 }
 
 test "filling doesn't skip a part that's too wide" {
-  expect filled(["a/b/a-long-folder/c/f"], 12) == ["…/c/f"]
+  expect fitted(["a/b/a-long-folder/c/f"], 12, fill: true) == ["…/c/f"]
 }
 
 test "the longest run is found even if a shorter one, or the label, doesn't fit" {
-  expect filled(["/a/f"], 4) == ["/a/f"]
+  expect fitted(["/a/f"], 4, fill: true) == ["/a/f"]
   expect spelled(fit(["a/b/f"], Style("/", "[...]"), last_part, 5, fill: true)) == ["a/b/f"]
 }
 
 test "with no room to fill, the title is the label, or is clipped" {
   width = each(16, 17, 18)
-  expect filled(shop, width)[..2] == fitted(shop, width)[..2]
+  expect fitted(shop, width, fill: true)[..2] == fitted(shop, width)[..2]
 }
 
 test "a filled title and a clipped one that match both go back to their labels" {
@@ -206,7 +183,7 @@ test "a clip is compared with other names as they print, quotes and all" {
 test "long names are fitted at many widths without delay" {
   paths: List<Text> = ["/".repeat(5000), "each index is an entry's".repeat(176)]
   for width in 5..4000 by 100 {
-    expect display_width(filled(paths, width)[0]) == width
+    expect display_width(fitted(paths, width, fill: true)[0]) == width
     expect display_width(fit(paths, Style("/"), no_part, width).all[1].text) == width
   }
 }
