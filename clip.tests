@@ -1,7 +1,10 @@
 import random
-import ./patterns { letters, patterns, usual_styles }
+import ./patterns { patterns, search_letters, usual_styles }
 
-// Returns how many titles are printed that don't fit, before one that does.
+const letters = patterns(search_letters, 1)
+
+// Returns how many titles are printed that don't fit, before one that does. Each costs as much as
+// the name is long, so many of them would take quadratic time.
 fn wasted_tries(part: Text, style: Style, width: Int) -> Int {
   entry = Entry.new([part], (_, _) => true)
   counts = counts_that_may_fit(entry, style, [true], width, trim_ends: false).reversed()
@@ -12,7 +15,7 @@ fn wasted_tries(part: Text, style: Style, width: Int) -> Int {
 test "clipping wastes few tries, whatever a part repeats and whatever is at its ends" {
   style = each(usual_styles())
   end = each(letters)
-  for pattern in patterns() {
+  for pattern in patterns(search_letters, 3) {
     for part in Set.of(style.split("{end}abc{pattern.repeat(20)}xyz{end}")) {
       whole = display_width(style.format_part(part))
       for width in [4, 9, whole / 2, whole - 1] { expect wasted_tries(part, style, width) <= 6 }

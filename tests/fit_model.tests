@@ -3,6 +3,7 @@
 import labels { End, Entry, Label, Labels, Piece, Style, Title, fit, shorten }
 import random
 import unicode { display_width, graphemes }
+import ../patterns { Letter }
 
 type Required = nothing | first | last | odd
 
@@ -155,25 +156,9 @@ const marks: List<(Text, Text)> = [
   ("🏽", "❤"),
 ]
 
-const letters: List<Text> = [
-  "a",
-  "b",
-  "ab",
-  "abab",
-  "\"",
-  ":",
-  "…",
-  "*",
-  "京",
-  "\u{301}",
-  "\t",
-  "👍",
-  "🏽",
-  "\u{200d}",
-  "❤",
-  "\u{fe0f}",
-  "🇫",
-]
+// The plain texts come first, so that a short stretch of this list gives parts that look alike.
+const plain_texts: List<Text> = ["b", "ab", "abab"]
+const letters = plain_texts + Letter.all.map(letter => copy letter.text)
 
 // The names are built from a few parts, so that they share some and can clip alike.
 test "awkward names get the model's titles" (seed: u32, required: Required, from: End, fill: Bool) {
