@@ -4,15 +4,7 @@
 # can still fail there. Run this from the package's folder.
 set -eu
 
-package=$PWD
-project=$(mktemp -d)
-trap 'rm -rf "$project"' EXIT
-cd "$project"
-
-mkdir src
-cp "$package/package.stet" .
-echo 'fn main() {}' > src/main.stet
-stet add "$package" you/labels
+. test/new_project.sh
 
 cat > src/main.stet <<'END'
 import you/labels { Label, Labels, Style, last_part }

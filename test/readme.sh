@@ -3,10 +3,7 @@
 # compares what it prints with the block of text that follows it.
 set -eu
 
-package=$PWD
-project=$(mktemp -d)
-trap 'rm -rf "$project"' EXIT
-cd "$project"
+. test/new_project.sh
 
 awk '
   /^```stet$/ { file = "example" ++count ".txt"; next }
@@ -14,11 +11,6 @@ awk '
   /^```/      { file = ""; next }
   file        { print > file }
 ' "$package/README.md"
-
-mkdir src
-cp "$package/package.stet" .
-echo 'fn main() {}' > src/main.stet
-stet add "$package" you/labels
 
 # If there are no examples, the pattern stays as it is and `cp` fails.
 for example in example*.txt; do

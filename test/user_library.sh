@@ -3,15 +3,7 @@
 # fail with this package's refusals, and each has to reach the caller as a failure of that name.
 set -eu
 
-package=$PWD
-project=$(mktemp -d)
-trap 'rm -rf "$project"' EXIT
-cd "$project"
-
-mkdir src
-cp "$package/package.stet" .
-echo 'fn main() {}' > src/main.stet
-stet add "$package" you/labels
+. test/new_project.sh
 
 cat > tabs.stet <<'END'
 import you/labels { BadQuotes, BadStyle, BadWidth, Style, last_part }

@@ -4,15 +4,7 @@
 # This one is a type that the prover can't show to be in order.
 set -eu
 
-package=$PWD
-project=$(mktemp -d)
-trap 'rm -rf "$project"' EXIT
-cd "$project"
-
-mkdir src
-cp "$package/package.stet" .
-echo 'fn main() {}' > src/main.stet
-stet add "$package" you/labels
+. test/new_project.sh
 
 cat > src/main.stet <<'END'
 import you/labels { Labels, Style, first_part, last_part, no_part }
