@@ -10,7 +10,6 @@ import ./showing { is_clip_of, is_clipped, prints }
 import ./style { Style, doubled_quote, quote, would_be_cut }
 import ./widths {
   any_joins_emoji, can_join, fits, least_label_width, least_part_width, least_width,
-  least_width_between,
 }
 
 // A clipped part keeps at least this many characters at each end.
@@ -98,7 +97,7 @@ fn most_saved(part: Str, style: Style) -> List<Int> {
   if is_quoted {
     saved -= 2
   } else if printed != part {
-    saved += display_width(part) - least_width_between(part, style.separator)
+    saved += display_width(part) - least_width(part, between: style.separator)
   }
 
   // Measuring the gap mark beside each character is slower, and few parts need it.

@@ -26,24 +26,19 @@ type LeastTotal = i128 where -(1 << 110) <= it <= 1 << 110
 
 internal fn fits(title: Str, width: Int) -> Bool { display_width(title) <= width }
 
-// Returns the fewest columns that this text can add to a title, wherever it goes. That's its width,
-// unless one of its ends could join an emoji.
-internal fn least_width(text: Str) -> LeastWidth {
-  width = display_width(text)
-  if text.is_ascii() { width } else { min(width, width_between_emoji(text)) }
-}
-
-internal fn least_part_width(part: Str, style: Style) -> LeastWidth {
-  least_width_between(style.format_part(part), style.separator)
-}
-
-// Like `least_width`, for a text that can only have this separator beside it.
-internal fn least_width_between(text: Str, separator: Str) -> LeastWidth {
+// Returns the fewest columns that this text can add to a title. That's its width, unless one of its
+// ends could join an emoji. If only a separator can be beside it, pass that as `between`.
+internal fn least_width(text: Str, between: Str? = none) -> LeastWidth {
   width = display_width(text)
   if text.is_ascii() { return width }
 
   joined = width_between_emoji(text)
-  if joined < width and can_join(separator) { joined } else { width }
+  if joined >= width { return width }
+  if between is some(separator) and not can_join(separator) { width } else { joined }
+}
+
+internal fn least_part_width(part: Str, style: Style) -> LeastWidth {
+  least_width(style.format_part(part), between: style.separator)
 }
 
 // Whether any of these texts would join an emoji beside it. Two spaces are as wide, and join

@@ -37,7 +37,7 @@ test "a text's width is the sum of its characters' widths" (letters: List<WidthL
 test "the least widths of parts and the separator between them add up to no more than their width" {
   pairs = patterns(width_letters, 2).filter(pair => not pair.is_empty())
   for separator in pairs {
-    widths = pairs.map(part => least_width_between(part, separator))
+    widths = pairs.map(part => least_width(part, between: separator))
     for i, a in pairs {
       for j, b in pairs {
         expect widths[i] + least_width(separator) + widths[j] <= display_width(a + separator + b)
