@@ -8,15 +8,13 @@ import ./entry { Entry }
 import ./label { abbreviate }
 import ./showing { is_clip_of, is_clipped, prints }
 import ./style { Style, doubled_quote, quote, would_be_cut }
-import ./widths {
-  any_joins_emoji, can_join, fits, least_label_width, least_part_width, least_width,
-}
+import ./widths { any_joins_emoji, can_join, fits, least_label_width, least_width, max_step }
 
 // A clipped part keeps at least this many characters at each end.
 const least_kept = 2
 
 // What a gap mark adds to a clip. It's negative if it makes one emoji of two.
-type GapWidth = Int where -(1 << 50) <= it <= 1 << 50
+type GapWidth = Int where -max_step <= it <= max_step
 
 // Returns the clipped title that keeps the most characters and fits, or none if none fits.
 internal fn clip_to_fit(

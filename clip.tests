@@ -1,5 +1,6 @@
 import random
 import ./patterns { patterns, search_letters, usual_styles }
+import ./widths { least_part_width }
 
 const letters = patterns(search_letters, 1)
 

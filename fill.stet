@@ -8,7 +8,7 @@ import ./label { abbreviate }
 import ./showing { is_filled, prints }
 import ./style { Style }
 import ./values { End }
-import ./widths { fits, least_label_width, least_part_width, least_width }
+import ./widths { fits, least_label_width, least_part_width, least_width, max_step, max_total }
 
 // Returns the title that reveals the longest run of hidden parts and fits, or none if none fits.
 internal fn fill_to_fit(
@@ -47,7 +47,7 @@ fn depths_that_may_fit(
   var depths = List<Size>(), least: i128 = least_label_width(entry.label, style)
   for depth in 0..size {
     // Without this, the sum would keep a guard that a user's release has to prove from our claims.
-    invariant -(1 << 110) - i128(depth) * (1 << 50) <= least <= (1 << 110) + i128(depth) * (1 << 50)
+    invariant -max_total - i128(depth) * max_step <= least <= max_total + i128(depth) * max_step
 
     at = from.position(depth, size)
     if entry.is_shown[at] { continue }

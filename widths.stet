@@ -13,16 +13,27 @@ import ./values { Label }
 
 // It joins a skin tone or a zero-width joiner that follows it, and a joiner that comes before it.
 const emoji = "👍"
+const emoji_width = 2
 
-// The ways to cut a joined emoji in two. Each half takes two columns by itself.
+// The ways to cut a joined emoji in two. Each half is as wide as an emoji by itself.
 const emoji_starts: List<Text> = ["👍", "👍\u{200d}"]
 const emoji_ends: List<Text> = ["👍", "\u{200d}👍", "🏽"]
 
+// These bounds don't limit a caller. They're here to show that no sum of widths can overflow.
+// `display_width` claims to return at most 2^47 + 1, and this is the next power of two.
+const max_text_width = 1 << 48
+
+// One step of a sum adds or takes off no more than four widths.
+internal const max_step = 4 * max_text_width
+
+// A sum has a step for each item of a list, and a list's size is at most 2^56.
+internal const max_total = i128(max_step) * (1 << 56)
+
 // It's negative for a joiner, which can make one emoji of the two beside it.
-internal type LeastWidth = Int where -4 <= it <= 1 << 48
+internal type LeastWidth = Int where -2 * emoji_width <= it <= max_text_width
 
 // A sum of those, with one or two for each of a label's pieces.
-type LeastTotal = i128 where -(1 << 110) <= it <= 1 << 110
+type LeastTotal = i128 where -max_total <= it <= max_total
 
 internal fn fits(title: Str, width: Int) -> Bool { display_width(title) <= width }
 
@@ -47,12 +58,15 @@ internal fn any_joins_emoji(texts: [Str]) -> Bool {
   width_between_emoji(texts.join(emoji)) < display_width(texts.join("  "))
 }
 
-fn width_between_emoji(text: Str) -> LeastWidth { display_width("{emoji}{text}{emoji}") - 4 }
+// Returns what this text adds to the width of the two emoji that it's put between.
+fn width_between_emoji(text: Str) -> LeastWidth {
+  display_width("{emoji}{text}{emoji}") - 2 * emoji_width
+}
 
 // Whether this mark could be in the same emoji as any text beside it. The usual ones can't.
 internal fn can_join(mark: Str) -> Bool {
   emoji_starts.any(start => emoji_ends.any(end => {
-    display_width("{start}{mark}{end}") < display_width(mark) + 4
+    display_width("{start}{mark}{end}") < display_width(mark) + 2 * emoji_width
   }))
 }
 
