@@ -7,7 +7,7 @@ import ./ends { print_label, trimmed }
 import ./entry { Entry }
 import ./label { abbreviate }
 import ./showing { is_clip_of, is_clipped, prints }
-import ./style { Style, doubled_quote, quote, would_be_cut }
+import ./style { Style, escaped, quoted }
 import ./widths { any_joins_emoji, can_join, fits, least_label_width, least_width, max_step }
 
 // A clipped part keeps at least this many characters at each end.
@@ -84,16 +84,16 @@ fn most_saved(part: Str, style: Style) -> List<Int> {
   size = characters.size
 
   // No emoji spans two characters, so their widths add up.
-  is_quoted = is_always_quoted(part, characters, style)
+  is_quoted = style.ends_need_quotes(start: part, end: characters.last_items(least_kept).join(""))
   widths: List<Size> = characters.map(character => {
-    display_width(if is_quoted { character.replace(quote, doubled_quote) } else { character })
+    display_width(if is_quoted { escaped(character) } else { character })
   })
 
   // A clip's ends join the separator just as the part's do, unless quotes kept the part from it.
   printed = style.format_part(part)
   var saved = i128(display_width(printed))
   if is_quoted {
-    saved -= 2
+    saved -= display_width(quoted(""))
   } else if printed != part {
     saved += display_width(part) - least_width(part, between: style.separator)
   }
@@ -114,12 +114,6 @@ fn most_saved(part: Str, style: Style) -> List<Int> {
   }
 
   savings
-}
-
-// Whether the part needs quotes for what's at its ends, which every clip keeps.
-fn is_always_quoted(part: Str, characters: [Str], style: Style) -> Bool {
-  part.starts_with(quote)
-    or would_be_cut(characters.last_items(least_kept).join(""), style.separator)
 }
 
 // Returns the fewest columns that the gap mark adds between these characters. An emoji that runs

@@ -8,7 +8,7 @@ part printing, proofs/style
 import ./values { BadQuotes, BadStyle, Label, Piece }
 
 internal const quote = "\""
-internal const doubled_quote = "\"\""
+const doubled_quote = "\"\""
 
 // What goes between a label's pieces, and what stands for a gap.
 pub type Style { pub readonly separator: Text, pub readonly gap: Text }
@@ -53,15 +53,22 @@ pub fn Style.format<Part: Owned + Shown>(self, label: Label<Part>) -> Text {
 internal fn Style.format_part(self, take part: Text) -> Text {
   claim result == field_of(self, :word(old part.bytes))
 
-  is_ambiguous = part == @gap or part.starts_with(quote) or would_be_cut(part, @separator)
-  if is_ambiguous { quoted(part) } else { part }
+  if part == @gap or @ends_need_quotes(start: part, end: part) { quoted(part) } else { part }
 }
 
-fn quoted(part: Str) -> Text { "{quote}{part.replace(quote, doubled_quote)}{quote}" }
+// Whether every part that has this start and this end needs quotes, whatever else is in it.
+internal fn Style.ends_need_quotes(self, start: Str, end: Str) -> Bool {
+  start.starts_with(quote) or would_be_cut(end, @separator)
+}
+
+internal fn quoted(part: Str) -> Text { "{quote}{escaped(part)}{quote}" }
+
+// Returns the text as it's written between quotes.
+internal fn escaped(text: Str) -> Text { text.replace(quote, doubled_quote) }
 
 // Whether a reader would find a separator before the one that follows this field. It isn't enough
 // to look inside the field, since "a:" runs into "::".
-internal fn would_be_cut(field: Str, separator: Str) -> Bool {
+fn would_be_cut(field: Str, separator: Str) -> Bool {
   claim result != ends_at_separator(field, separator)
 
   prove appears_at(field + separator, separator, field.size)
