@@ -8,13 +8,18 @@ import ./entry { Entry }
 import ./label { abbreviate }
 import ./showing { is_clip_of, is_clipped, prints }
 import ./style { Style, escaped, quoted }
-import ./widths { any_joins_emoji, can_join, fits, least_label_width, least_width, max_step }
+import ./widths {
+  any_joins_emoji, can_join, fits, least_label_width, least_width, max_step, max_total,
+}
 
 // A clipped part keeps at least this many characters at each end.
 const least_kept = 2
 
-// What a gap mark adds to a clip. It's negative if it makes one emoji of two.
-type GapWidth = Int where -max_step <= it <= max_step
+// A few widths, added or taken off. What a gap mark adds is negative if it makes one emoji of two.
+type StepWidth = Int where -max_step <= it <= max_step
+
+// The sum of the widths of the characters that a clip keeps.
+type EndsWidth = i128 where 0 <= it <= max_total
 
 // Returns the clipped title that keeps the most characters and fits, or none if none fits.
 internal fn clip_to_fit(
@@ -81,44 +86,62 @@ fn counts_that_may_fit(
 // Says, by the number of characters kept, how far a clip can lower this part's least width.
 fn most_saved(part: Str, style: Style) -> List<Int> {
   characters = graphemes(part).list()
-  size = characters.size
 
-  // No emoji spans two characters, so their widths add up.
-  is_quoted = style.ends_need_quotes(start: part, end: characters.last_items(least_kept).join(""))
+  // Every clip keeps the part's ends, and so keeps any quotes that they need.
+  end = characters.last_items(least_kept).join("")
+  stays_quoted = style.ends_need_quotes(start: part, end: end)
+
+  replaced = replaced_width(part, style, stays_quoted)
+  ends = end_widths(characters, stays_quoted)
+  gaps = least_gap_widths(part, characters, style.gap)
+  List.filled_by(characters.size + 1, kept => Int(max(replaced - ends[kept] - gaps[kept], 0)))
+}
+
+// Returns the columns that a clip's two ends and its gap mark take the place of.
+fn replaced_width(part: Str, style: Style, stays_quoted: Bool) -> StepWidth {
+  printed = style.format_part(part)
+  width = display_width(printed)
+  if stays_quoted { return width - display_width(quoted("")) }
+  if printed == part { return width }
+
+  // A clip may lose the quotes, and then its ends can join an emoji in the separator.
+  width + display_width(part) - least_width(part, between: style.separator)
+}
+
+// Says, by the number of characters kept, how wide the two ends print.
+fn end_widths(characters: [Str], is_quoted: Bool) -> List<EndsWidth> {
+  claim result.size == characters.size + 1
+
   widths: List<Size> = characters.map(character => {
-    display_width(if is_quoted { escaped(character) } else { character })
+    if is_quoted { display_width(escaped(character)) } else { display_width(character) }
   })
 
-  // A clip's ends join the separator just as the part's do, unless quotes kept the part from it.
-  printed = style.format_part(part)
-  var saved = i128(display_width(printed))
-  if is_quoted {
-    saved -= display_width(quoted(""))
-  } else if printed != part {
-    saved += display_width(part) - least_width(part, between: style.separator)
+  // No emoji spans two characters, so their widths add up.
+  var totals: List<EndsWidth> = List.filled(widths.size + 1, 0), total = i128(0)
+  for at, width in widths {
+    total += width + widths[widths.size - 1 - at]
+    totals[at + 1] = total
   }
+
+  totals
+}
+
+// Says, by the number of characters kept, the fewest columns that the gap mark adds to them.
+fn least_gap_widths(part: Str, characters: [Str], gap: Str) -> List<StepWidth> {
+  claim result.size == characters.size + 1
 
   // Measuring the gap mark beside each character is slower, and few parts need it.
-  may_join = not part.is_ascii() and can_join(style.gap) and any_joins_emoji(characters)
-  least_gap = least_width(style.gap)
-  var savings: List<Int> = [0]
-  for at, width in widths {
-    saved -= width + widths[size - 1 - at]
-    gap: GapWidth = if may_join {
-      least_gap_width(characters[..at + 1], style.gap, characters[size - 1 - at..])
-    } else {
-      least_gap
-    }
+  may_join = not part.is_ascii() and can_join(gap) and any_joins_emoji(characters)
+  if not may_join { return List.filled(characters.size + 1, least_width(gap)) }
 
-    savings.push(Int(max(saved - gap, 0)))
-  }
-
-  savings
+  List.filled_by(characters.size + 1, kept => {
+    least_gap_width(characters.first_items(kept), gap, characters.last_items(kept))
+  })
 }
 
 // Returns the fewest columns that the gap mark adds between these characters. An emoji that runs
 // through it can take in the nearest two on each side, and no more.
-fn least_gap_width(head: [Str], gap: Str, tail: [Str]) -> GapWidth {
+fn least_gap_width(head: [Str], gap: Str, tail: [Str]) -> StepWidth {
   before = head.last_items(2).join("")
   after = tail.first_items(2).join("")
   least_width("{before}{gap}{after}") - display_width(before) - display_width(after)
