@@ -51,17 +51,8 @@ internal fn settle_clashes(wanted: [Text], labels: [Text]) -> List<Text> {
   })
 }
 
-internal fn repeated_texts(texts: [Text]) -> Set<Text> {
-  var seen = Set<Text>(), repeated = Set<Text>()
-  for text in texts {
-    if seen.has(text) { repeated.add(text) } else { seen.add(text) }
-  }
-
-  repeated
-}
-
 // Returns each text that appears just once, with its position.
-fn unique_texts(texts: [Text]) -> Map<Text, Size> {
+internal fn unique_texts(texts: [Text]) -> Map<Text, Size> {
   claim are_unique(texts, result)
   claim every at in 0..texts.size { result.has(texts[at]) or is_repeated(texts, at) }
 
@@ -95,13 +86,13 @@ pub spec fn all_differ(texts: [Text]) -> Bool {
 }
 
 // Each of the map's texts is at the position that it gives, and nowhere else.
-spec fn are_unique(texts: [Text], positions: Map<Text, Size>) -> Bool {
+pub spec fn are_unique(texts: [Text], positions: Map<Text, Size>) -> Bool {
   every text, position in positions {
     position < texts.size and every at in 0..texts.size { (texts[at] == text) == (at == position) }
   }
 }
 
-spec fn is_repeated(texts: [Text], at: Int) -> Bool {
+pub spec fn is_repeated(texts: [Text], at: Int) -> Bool {
   0 <= at < texts.size and any other in 0..texts.size { other != at and texts[other] == texts[at] }
 }
 

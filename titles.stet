@@ -3,7 +3,7 @@
 must only panic explicitly
 
 import unicode { display_width }
-import ./clashes { all_differ, repeated_texts, settle_clashes }
+import ./clashes { settle_clashes, unique_texts }
 import ./clip { clip_to_fit }
 import ./ends { is_print_of, print_labels }
 import ./entry { Entry }
@@ -80,14 +80,13 @@ internal fn fit_entries(
   })
 
   // End marks may tell two picks apart. If they have their marks already, picking again can't help.
-  repeated = if trim_ends { repeated_texts(picks) } else { Set<Text>() }
+  unique = if trim_ends { unique_texts(picks) } else { Map<Text, Size>() }
   known = Set.of(names)
   wanted = List.filled_by(entries.size, at => {
     entry = entries[at]
     first = picks[at]
-    if not repeated.has(first) and not is_other_name(first, entry.name, known, style) {
-      return first
-    }
+    is_repeated = trim_ends and not unique.has(first)
+    if not is_repeated and not is_other_name(first, entry.name, known, style) { return first }
 
     second = pick_title(entry, labels[at], style, is_required, width, from, fill, trim_ends: false)
     if is_other_name(second, entry.name, known, style) { copy labels[at] } else { second }
