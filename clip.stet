@@ -3,7 +3,7 @@
 must only panic explicitly
 
 import unicode { display_width, first_graphemes, grapheme_count, graphemes }
-import ./ends { print_label, trimmed }
+import ./ends { EndMarks, print_label, trimmed }
 import ./entry { Entry }
 import ./label { abbreviate }
 import ./showing { is_clip_of, is_clipped, prints }
@@ -27,18 +27,18 @@ internal fn clip_to_fit(
   style: Style,
   is_required: fn([Text], Int) -> Bool,
   width: Int,
-  trim_ends: Bool,
+  end_marks: EndMarks,
 ) -> Text? {
   claim if result is some(title) {
-    fits(title, width) and is_clipped(title, entry, style, is_required, trim_ends)
+    fits(title, width) and is_clipped(title, entry, style, is_required, end_marks is :left_off)
   }
 
   name = entry.name
   may_clip = List.filled_by(name.size, at => entry.is_shown[at] and not is_required(name, at))
-  for kept in reverse counts_that_may_fit(entry, style, may_clip, width, trim_ends) {
+  for kept in reverse counts_that_may_fit(entry, style, may_clip, width, end_marks) {
     parts = clip_parts(name, style, may_clip, kept)
-    title = print_label(abbreviate(parts, entry.is_shown), style, trim_ends)
-    prove prints(title, parts, entry.is_shown, style, trim_ends)
+    title = print_label(abbreviate(parts, entry.is_shown), style, end_marks)
+    prove prints(title, parts, entry.is_shown, style, end_marks is :left_off)
     if fits(title, width) { return title }
   }
 
@@ -51,7 +51,7 @@ fn counts_that_may_fit(
   style: Style,
   may_clip: [Bool],
   width: Int,
-  trim_ends: Bool,
+  end_marks: EndMarks,
 ) -> List<Size> {
   require may_clip.size == entry.name.size
 
@@ -65,10 +65,9 @@ fn counts_that_may_fit(
 
   // Keeping more can print narrower, by losing a pair of quotes, so this can't be a binary search.
   var counts = List<Size>()
-  unclipped = if trim_ends {
-    least_label_width(trimmed(entry.label), style)
-  } else {
-    least_label_width(entry.label, style)
+  unclipped = match end_marks {
+    :kept => least_label_width(entry.label, style)
+    :left_off => least_label_width(trimmed(entry.label), style)
   }
 
   for kept in least_kept..longest {

@@ -8,7 +8,7 @@ const letters = patterns(search_letters, 1)
 // the name is long, so many of them would take quadratic time.
 fn wasted_tries(part: Text, style: Style, width: Int) -> Int {
   entry = Entry.new([part], (_, _) => true)
-  counts = counts_that_may_fit(entry, style, [true], width, trim_ends: false).reversed()
+  counts = counts_that_may_fit(entry, style, [true], width, :kept).reversed()
   counts.find_where(kept => fits(style.format_part(clip_part(part, style, kept)), width))
     else counts.size
 }

@@ -2,7 +2,7 @@
 
 must only panic explicitly
 
-import ./ends { print_label }
+import ./ends { EndMarks, print_label }
 import ./entry { Entry }
 import ./label { abbreviate }
 import ./showing { is_filled, prints }
@@ -16,15 +16,15 @@ internal fn fill_to_fit(
   style: Style,
   from: End,
   width: Int,
-  trim_ends: Bool,
+  end_marks: EndMarks,
 ) -> Text? {
   claim if result is some(title) {
-    fits(title, width) and is_filled(title, entry, style, trim_ends)
+    fits(title, width) and is_filled(title, entry, style, end_marks is :left_off)
   }
 
-  for depth in reverse depths_that_may_fit(entry, style, from, width, trim_ends) {
+  for depth in reverse depths_that_may_fit(entry, style, from, width, end_marks) {
     is_shown = shown_to_depth(entry, from, depth)
-    title = print_label(abbreviate(entry.name, is_shown), style, trim_ends)
+    title = print_label(abbreviate(entry.name, is_shown), style, end_marks)
     if fits(title, width) { return title }
   }
 
@@ -37,7 +37,7 @@ fn depths_that_may_fit(
   style: Style,
   from: End,
   width: Int,
-  trim_ends: Bool,
+  end_marks: EndMarks,
 ) -> List<Size> {
   size = entry.name.size
   separator = least_width(style.separator)
@@ -55,7 +55,9 @@ fn depths_that_may_fit(
     least += least_part_width(entry.name[at], style) + if closes_gap { -gap } else { separator }
 
     // A run starts at the near end, so only the far end can still have a gap to leave off.
-    trims_gap = trim_ends and depth + 1 < size and not entry.is_shown[from.position(size - 1, size)]
+    trims_gap = end_marks is :left_off
+      and depth + 1 < size
+      and not entry.is_shown[from.position(size - 1, size)]
     left_off = if trims_gap { gap + separator } else { 0 }
     if least - left_off <= width { depths.push(depth) }
   }

@@ -8,7 +8,8 @@ pub module
 must only panic explicitly
 
 import unicode { display_width }
-import ./ends { is_print_of, print_labels, printed_trimmed }
+import ./answers { choose_answers }
+import ./ends { is_print_of, printed_trimmed }
 import ./entry as entry_module
 import ./proofs/order { names_are_ordered }
 import ./refine as refinement
@@ -240,14 +241,14 @@ pub fn shorten(
       every i in 0..j { labels.entries[i].label != labels.entries[j].label }
     }
 
-    answers = print_labels(labels.entries, names, style, trim_ends)
+    answers = choose_answers(labels.entries, names, style, trim_ends)
     prove every name in split_names {
       0 <= labels.position_of(name) < answers.size
         and labels.entries[labels.position_of(name)].name == name
     }
 
     return split_names.map(name => {
-      copy (answers.get(labels.position_of(name)) else panic("every name has a label"))
+      copy (answers.get(labels.position_of(name)) else panic("every name has a label")).text
     })
   }
 

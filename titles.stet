@@ -3,9 +3,10 @@
 must only panic explicitly
 
 import unicode { display_width }
+import ./answers { Answer, choose_answers, texts_of }
 import ./clashes { settle_clashes, unique_texts }
 import ./clip { clip_to_fit }
-import ./ends { is_print_of, print_labels }
+import ./ends { EndMarks }
 import ./entry { Entry }
 import ./fill { fill_to_fit }
 import ./showing { shows_label }
@@ -64,9 +65,9 @@ internal fn fit_entries(
   }
 
   claim every title in result { title.is_too_wide == (display_width(title.text) > width) }
-  claim if print_labels(entries, names, style, trim_ends) returns labels {
+  claim if choose_answers(entries, names, style, trim_ends) returns answers {
     every at, title in result {
-      if title.is_too_wide { title.text == labels[at] }
+      if title.is_too_wide { title.text == answers[at].text }
     }
   }
 
@@ -74,13 +75,14 @@ internal fn fit_entries(
     shows_label(title.text, entries[at], style, is_required, trim_ends)
   }
 
-  labels = print_labels(entries, names, style, trim_ends)
+  answers = choose_answers(entries, names, style, trim_ends)
+  end_marks: EndMarks = if trim_ends { :left_off } else { :kept }
   picks = List.filled_by(entries.size, at => {
-    pick_title(entries[at], labels[at], style, is_required, width, from, fill, trim_ends)
+    pick_title(entries[at], answers[at], style, is_required, width, from, fill, end_marks)
   })
 
   // End marks may tell two picks apart. If they have their marks already, picking again can't help.
-  unique = if trim_ends { unique_texts(picks) } else { Map<Text, Size>() }
+  unique = if trim_ends { unique_texts(picks.map(pick => pick[..])) } else { Map<Str, Size>() }
   known = Set.of(names)
   wanted = List.filled_by(entries.size, at => {
     entry = entries[at]
@@ -88,32 +90,37 @@ internal fn fit_entries(
     is_repeated = trim_ends and not unique.has(first)
     if not is_repeated and not is_other_name(first, entry.name, known, style) { return first }
 
-    second = pick_title(entry, labels[at], style, is_required, width, from, fill, trim_ends: false)
-    if is_other_name(second, entry.name, known, style) { copy labels[at] } else { second }
+    second = pick_title(entry, answers[at], style, is_required, width, from, fill, :kept)
+    if is_other_name(second, entry.name, known, style) { copy answers[at].text } else { second }
   })
 
-  settle_clashes(wanted, labels).map(text => Title { text, is_too_wide: not fits(text, width) })
+  goes_back = settle_clashes(wanted.map(text => text[..]), texts_of(answers))
+  List.filled_by(entries.size, at => {
+    text = if goes_back[at] { answers[at].text } else { wanted[at] }
+    Title { text, is_too_wide: not fits(text, width) }
+  })
 }
 
-// Returns the first that fits of filled, the label and clipped, or else the label. `label` is what
-// `shorten` answers, so `trim_ends` only decides the end marks of a filled or clipped title.
+// Returns the first that fits of filled, the answer and clipped, or else the answer. `end_marks` is
+// only for a filled or clipped title, since the answer has been printed already.
 fn pick_title(
   entry: Entry<Text>,
-  label: Str,
+  answer: Answer,
   style: Style,
   is_required: fn([Text], Int) -> Bool,
   width: Int,
   from: End,
   fill: Bool,
-  trim_ends: Bool,
+  end_marks: EndMarks,
 ) -> Text {
-  claim display_width(result) <= width or result == label
-  claim result == label or shows_label(result, entry, style, is_required, trim_ends)
+  claim display_width(result) <= width or result == answer.text
+  claim result == answer.text
+    or shows_label(result, entry, style, is_required, end_marks is :left_off)
 
-  if fill and fill_to_fit(entry, style, from, width, trim_ends) is some(filled) { return filled }
-  if fits(label, width) { return label }
+  if fill and fill_to_fit(entry, style, from, width, end_marks) is some(filled) { return filled }
+  if fits(answer.text, width) { return answer.text }
 
-  // A label that had to keep its end marks would clash again if it were clipped without them.
-  is_trimmed = trim_ends and label != style.format(entry.label)
-  clip_to_fit(entry, style, is_required, width, is_trimmed) else label
+  // An answer that had to keep its end marks would clash again if it were clipped without them.
+  clip_marks = if answer.end_marks is :kept { EndMarks.kept } else { end_marks }
+  clip_to_fit(entry, style, is_required, width, clip_marks) else answer.text
 }
