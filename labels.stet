@@ -8,17 +8,16 @@ pub module
 must only panic explicitly
 
 import unicode { display_width }
-import ./answers { choose_answers }
+import ./answers { choose_answers, texts_of }
 import ./ends { is_print_of, printed_trimmed }
 import ./entry as entry_module
 import ./proofs/order { names_are_ordered }
 import ./refine as refinement
 import ./rounds { Rounds, leads_to }
 import ./showing { shows_label }
-import ./style as style_module { only_equal_labels_print_alike, printed, printed_whole, tokens }
+import ./style as style_module { printed, printed_whole, tokens }
 import ./titles as titles_module { fit_entries }
 import ./values
-import ./wholes { marked_label_spells_no_other }
 
 pub type BadQuotes = values.BadQuotes
 pub type BadStyle = values.BadStyle
@@ -160,6 +159,22 @@ fn Labels.position_of(self, name: [Part]) -> Int {
   @entries.partition_point(entry => entry.name[..] < name)
 }
 
+// Takes a value for each entry, and returns the value for each of these names, in their order.
+fn Labels.in_order_of<Part, Value: Copy>(
+  self,
+  names: [List<Part>],
+  values: [Value],
+) -> List<Value> {
+  claim result.size == names.size
+  claim every at, name in names {
+    every index, entry in @entries {
+      if entry.name == name and index < values.size { identical(result[at], values[index]) }
+    }
+  }
+
+  names.map(name => copy (values.get(@position_of(name)) else panic("every name has an entry")))
+}
+
 // Returns the name that has exactly this label, or none if no name in the set does.
 pub fn Labels.resolve(self, label: Label<Part>) -> [Part]? {
   claim never panics
@@ -234,45 +249,8 @@ pub fn shorten(
 
   split_names = names.map(name => style.split(name))
   labels = Labels.new(split_names, is_required, from)
-
-  // This would work without `trim_ends` too, but its extra copy of each answer is slower.
-  if trim_ends {
-    prove every j in 0..labels.entries.size {
-      every i in 0..j { labels.entries[i].label != labels.entries[j].label }
-    }
-
-    answers = choose_answers(labels.entries, names, style, trim_ends)
-    prove every name in split_names {
-      0 <= labels.position_of(name) < answers.size
-        and labels.entries[labels.position_of(name)].name == name
-    }
-
-    return split_names.map(name => {
-      copy (answers.get(labels.position_of(name)) else panic("every name has a label")).text
-    })
-  }
-
-  prove every a in labels.entries {
-    every b in labels.entries {
-      if printed(style, tokens(a.label)) == printed(style, tokens(b.label)) { a.label == b.label }
-    }
-  } by {
-    only_equal_labels_print_alike(style, a.label, b.label)
-  }
-
-  prove every entry in labels.entries {
-    every name in names {
-      if printed(style, tokens(entry.label)) == printed_whole(style, name) {
-        entry.name == name.text_parts(style.separator)
-      }
-    }
-  } by {
-    marked_label_spells_no_other(style, entry, name)
-  }
-
-  // Only a user's `claim never panics` needs this step, so keep it if `--prune` takes it out.
-  prove every name in split_names { labels.label_of(name) is not none }
-  split_names.map(name => style.format(labels.label_of(name) else panic("every name has a label")))
+  answers = choose_answers(labels.entries, names, style, trim_ends)
+  labels.in_order_of(split_names, texts_of(answers)).map(text => copy text)
 }
 
 // Like `shorten`, but it fits each label to `width` columns of a terminal, if it can. With `fill`,
@@ -347,24 +325,7 @@ pub fn fit(
   split_names = names.map(name => style.split(name))
   labels = Labels.new(split_names, is_required, from)
   titles = fit_entries(labels.entries, names, style, is_required, width, from, fill, trim_ends)
-  positions = split_names.map(name => labels.position_of(name))
-  prove every at, position in positions {
-    0 <= position < titles.size and labels.entries[position].name == split_names[at]
-  }
-
-  prove every j in 0..titles.size {
-    every i in 0..j { labels.entries[i].label != labels.entries[j].label }
-  }
-
-  all = positions.map(position => copy (titles.get(position) else panic("every name has a title")))
-  prove every j in 0..names.size {
-    every i in 0..names.size { (all[i].text == all[j].text) == (names[i] == names[j]) }
-  } by {
-    prove (all[i].text == all[j].text) == (positions[i] == positions[j])
-    prove (positions[i] == positions[j]) == (split_names[i] == split_names[j])
-  }
-
-  Titles.new(names, all)
+  Titles.new(names, labels.in_order_of(split_names, titles))
 }
 
 // Three common choices for `is_required`.
