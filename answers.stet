@@ -103,7 +103,11 @@ internal fn choose_answers(
   List.filled_by(entries.size, at => copy (if goes_back[at] { marked[at] } else { wanted[at] }))
 }
 
-internal fn texts_of(answers: [Answer]) -> List<Str> { answers.map(answer => answer.text[..]) }
+internal fn texts_of(answers: [Answer]) -> List<Str> {
+  claim result.size == answers.size
+
+  answers.map(answer => answer.text[..])
+}
 
 // A name's label never has two gaps in a row, so trimming it again would change nothing.
 proof fn trimmed_print_has_no_end_gaps(style: Style, label: Label<Text>, entry: Entry<Text>) {

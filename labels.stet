@@ -16,7 +16,7 @@ import ./refine as refinement
 import ./rounds { Rounds, leads_to }
 import ./showing { shows_label }
 import ./style as style_module { printed, printed_whole, tokens }
-import ./titles as titles_module { fit_entries }
+import ./titles as titles_module { FitOptions, fit_entries }
 import ./values
 
 pub type BadQuotes = values.BadQuotes
@@ -324,7 +324,8 @@ pub fn fit(
 
   split_names = names.map(name => style.split(name))
   labels = Labels.new(split_names, is_required, from)
-  titles = fit_entries(labels.entries, names, style, is_required, width, from, fill, trim_ends)
+  options = FitOptions { width, from, fill, trim_ends }
+  titles = fit_entries(labels.entries, names, style, is_required, options)
   Titles.new(names, labels.in_order_of(split_names, titles))
 }
 

@@ -40,16 +40,16 @@ pub fn Titles.resolve(self, title: Str) -> Str? {
   (try @names.get(title))[..]
 }
 
+// What the caller asked of `fit`.
+internal data FitOptions { width: Int, from: End, fill: Bool, trim_ends: Bool }
+
 // Returns a different title for each entry. `names` has their names as they were given.
 internal fn fit_entries(
   entries: [Entry<Text>],
   names: [Text],
   style: Style,
   is_required: fn([Text], Int) -> Bool,
-  width: Int,
-  from: End,
-  fill: Bool,
-  trim_ends: Bool,
+  options: FitOptions,
 ) -> List<Title> {
   claim result.size == entries.size
   claim if every j in 0..entries.size {
@@ -64,40 +64,76 @@ internal fn fit_entries(
     not spells_another(title.text, entries[at].name, names, style)
   }
 
-  claim every title in result { title.is_too_wide == (display_width(title.text) > width) }
-  claim if choose_answers(entries, names, style, trim_ends) returns answers {
+  claim every title in result {
+    title.is_too_wide == (display_width(title.text) > options.width)
+  }
+
+  claim if choose_answers(entries, names, style, options.trim_ends) returns answers {
     every at, title in result {
       if title.is_too_wide { title.text == answers[at].text }
     }
   }
 
   claim every at, title in result {
-    shows_label(title.text, entries[at], style, is_required, trim_ends)
+    shows_label(title.text, entries[at], style, is_required, options.trim_ends)
   }
 
-  answers = choose_answers(entries, names, style, trim_ends)
-  end_marks: EndMarks = if trim_ends { :left_off } else { :kept }
-  picks = List.filled_by(entries.size, at => {
-    pick_title(entries[at], answers[at], style, is_required, width, from, fill, end_marks)
-  })
-
-  // End marks may tell two picks apart. If they have their marks already, picking again can't help.
-  unique = if trim_ends { unique_texts(picks.map(pick => pick[..])) } else { Map<Str, Size>() }
+  answers = choose_answers(entries, names, style, options.trim_ends)
   known = Set.of(names)
-  wanted = List.filled_by(entries.size, at => {
-    entry = entries[at]
-    first = picks[at]
-    is_repeated = trim_ends and not unique.has(first)
-    if not is_repeated and not is_other_name(first, entry.name, known, style) { return first }
 
-    second = pick_title(entry, answers[at], style, is_required, width, from, fill, :kept)
-    if is_other_name(second, entry.name, known, style) { copy answers[at].text } else { second }
+  end_marks: EndMarks = if options.trim_ends { :left_off } else { :kept }
+  first_picks = List.filled_by(entries.size, at => {
+    pick_title(entries[at], answers[at], style, is_required, options, end_marks)
   })
 
-  goes_back = settle_clashes(wanted.map(text => text[..]), texts_of(answers))
+  // A name whose pick is also another's, or is another name, picks once more with its end marks.
+  picks_again = who_picks_again(first_picks, entries, known, style, end_marks)
+  second_picks = List.filled_by(entries.size, at => {
+    if picks_again[at] {
+      pick_title(entries[at], answers[at], style, is_required, options, :kept)
+    } else {
+      copy first_picks[at]
+    }
+  })
+
+  // A pick that's still another name becomes the answer.
+  wanted: List<Str> = List.filled_by(entries.size, at => {
+    misleads = picks_again[at] and is_other_name(second_picks[at], entries[at].name, known, style)
+    if misleads { answers[at].text[..] } else { second_picks[at][..] }
+  })
+
+  // Names with the same title all go back to their answers, until no two match.
+  goes_back = settle_clashes(wanted, texts_of(answers))
   List.filled_by(entries.size, at => {
-    text = if goes_back[at] { answers[at].text } else { wanted[at] }
-    Title { text, is_too_wide: not fits(text, width) }
+    text = if goes_back[at] { answers[at].text[..] } else { wanted[at] }
+    Title { text, is_too_wide: not fits(text, options.width) }
+  })
+}
+
+// Returns whether each entry has to pick again. `end_marks` is how they picked the first time.
+fn who_picks_again(
+  picks: [Text],
+  entries: [Entry<Text>],
+  names: Set<Text>,
+  style: Style,
+  end_marks: EndMarks,
+) -> List<Bool> {
+  require picks.size == entries.size
+  claim result.size == entries.size
+  claim every at, entry in entries {
+    result[at] or not spells_another(picks[at], entry.name, names.keys(), style)
+  }
+
+  // Repeated picks that had their end marks would come out the same, so those aren't looked for.
+  unique = if end_marks is :left_off {
+    some(unique_texts(picks.map(pick => pick[..])))
+  } else {
+    none
+  }
+
+  List.filled_by(entries.size, at => {
+    is_repeated = unique is some(texts) and not texts.has(picks[at])
+    is_repeated or is_other_name(picks[at], entries[at].name, names, style)
   })
 }
 
@@ -108,15 +144,14 @@ fn pick_title(
   answer: Answer,
   style: Style,
   is_required: fn([Text], Int) -> Bool,
-  width: Int,
-  from: End,
-  fill: Bool,
+  options: FitOptions,
   end_marks: EndMarks,
 ) -> Text {
-  claim display_width(result) <= width or result == answer.text
+  claim display_width(result) <= options.width or result == answer.text
   claim result == answer.text
     or shows_label(result, entry, style, is_required, end_marks is :left_off)
 
+  FitOptions { width, from, fill, .. } = options
   if fill and fill_to_fit(entry, style, from, width, end_marks) is some(filled) { return filled }
   if fits(answer.text, width) { return answer.text }
 
