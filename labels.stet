@@ -8,7 +8,7 @@ pub module
 must only panic explicitly
 
 import unicode { display_width }
-import ./answers { choose_answers, texts_of }
+import ./answers { choose_answers }
 import ./ends { is_print_of, printed_trimmed }
 import ./entry as entry_module
 import ./proofs/order { names_are_ordered }
@@ -159,20 +159,22 @@ fn Labels.position_of(self, name: [Part]) -> Int {
   @entries.partition_point(entry => entry.name[..] < name)
 }
 
-// Takes a value for each entry, and returns the value for each of these names, in their order.
-fn Labels.in_order_of<Part, Value: Copy>(
+// Takes a value for each entry. Returns what `output` makes of each name's value, in the order of
+// `names`.
+fn Labels.in_order_of<Part, Value, Output>(
   self,
   names: [List<Part>],
   values: [Value],
-) -> List<Value> {
+  output: fn(Value) -> Output,
+) -> List<Output> {
   claim result.size == names.size
   claim every at, name in names {
     every index, entry in @entries {
-      if entry.name == name and index < values.size { identical(result[at], values[index]) }
+      if entry.name == name and index < values.size { identical(result[at], output(values[index])) }
     }
   }
 
-  names.map(name => copy (values.get(@position_of(name)) else panic("every name has an entry")))
+  names.map(name => output(values.get(@position_of(name)) else panic("every name has an entry")))
 }
 
 // Returns the name that has exactly this label, or none if no name in the set does.
@@ -250,7 +252,7 @@ pub fn shorten(
   split_names = names.map(name => style.split(name))
   labels = Labels.new(split_names, is_required, from)
   answers = choose_answers(labels.entries, names, style, trim_ends)
-  labels.in_order_of(split_names, texts_of(answers)).map(text => copy text)
+  labels.in_order_of(split_names, answers, answer => copy answer.text)
 }
 
 // Like `shorten`, but it fits each label to `width` columns of a terminal, if it can. With `fill`,
@@ -326,7 +328,7 @@ pub fn fit(
   labels = Labels.new(split_names, is_required, from)
   options = FitOptions { width, from, fill, trim_ends }
   titles = fit_entries(labels.entries, names, style, is_required, options)
-  Titles.new(names, labels.in_order_of(split_names, titles))
+  Titles.new(names, labels.in_order_of(split_names, titles, title => copy title))
 }
 
 // Three common choices for `is_required`.

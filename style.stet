@@ -71,6 +71,9 @@ internal fn escaped(text: Str) -> Text { text.replace(quote, doubled_quote) }
 fn would_be_cut(field: Str, separator: Str) -> Bool {
   claim result != ends_at_separator(field, separator)
 
+  // Few fields have even the separator's first byte, and this spares the others a copy.
+  if separator.bytes.first() is some(first) and not field.bytes.has(first) { return false }
+
   prove appears_at(field + separator, separator, field.size)
   (field + separator).find_bytes(separator) != field.size
 }
