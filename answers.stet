@@ -2,7 +2,7 @@
 
 must only panic explicitly
 
-import ./clashes { settle_clashes }
+import ./clashes { all_differ, settle_clashes }
 import ./ends { EndMarks, print_label, printed_trimmed, without_end_gaps }
 import ./entry { Entry }
 import ./style {
@@ -100,11 +100,29 @@ internal fn choose_answers(
 
   // Labels such as "f" and "…/f" differ only in their end marks, so they have to keep them.
   goes_back = settle_clashes(texts_of(wanted), texts_of(marked))
+
+  // A user who relies on our claims proves them again, and these two steps spare a long search.
+  prove if every j in 0..entries.size {
+    every i in 0..j { entries[i].label != entries[j].label }
+  } {
+    all_differ(texts_of(marked))
+  }
+
+  prove every at in 0..entries.size {
+    if goes_back[at] {
+      any other in 0..entries.size {
+        other != at
+          and (wanted[other].text == wanted[at].text or marked[other].text == wanted[at].text)
+      }
+    }
+  }
+
   List.filled_by(entries.size, at => copy (if goes_back[at] { marked[at] } else { wanted[at] }))
 }
 
 internal fn texts_of(answers: [Answer]) -> List<Str> {
   claim result.size == answers.size
+  claim every at, answer in answers { result[at] == answer.text }
 
   answers.map(answer => answer.text[..])
 }

@@ -9,7 +9,7 @@ import ./label { abbreviate }
 import ./showing { is_clip_of, is_clipped, prints }
 import ./style { Style, escaped, quoted }
 import ./widths {
-  any_joins_emoji, can_join, fits, least_label_width, least_width, max_step, max_total,
+  TextWidth, any_joins_emoji, can_join, fits, least_label_width, least_width, max_step, max_total,
 }
 
 // A clipped part keeps at least this many characters at each end.
@@ -111,13 +111,15 @@ fn replaced_width(part: Str, style: Style, stays_quoted: Bool) -> StepWidth {
 fn end_widths(characters: [Str], is_quoted: Bool) -> List<EndsWidth> {
   claim result.size == characters.size + 1
 
-  widths: List<Size> = characters.map(character => {
+  widths: List<TextWidth> = characters.map(character => {
     if is_quoted { display_width(escaped(character)) } else { display_width(character) }
   })
 
   // No emoji spans two characters, so their widths add up.
   var totals: List<EndsWidth> = List.filled(widths.size + 1, 0), total = i128(0)
   for at, width in widths {
+    invariant 0 <= total <= i128(at) * max_step
+
     total += width + widths[widths.size - 1 - at]
     totals[at + 1] = total
   }

@@ -10,10 +10,8 @@ import ./values { Label }
 internal type EndMarks = kept | left_off
 
 internal fn print_label(label: Label<Text>, style: Style, end_marks: EndMarks) -> Text {
-  claim result == match end_marks {
-    :kept => printed(style, tokens(label))
-    :left_off => printed_trimmed(style, label)
-  }
+  claim is_print_of(result, label, style, end_marks is :left_off)
+  claim if end_marks is :left_off { result == printed_trimmed(style, label) }
 
   match end_marks {
     :kept => style.format(label)

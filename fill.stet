@@ -25,6 +25,9 @@ internal fn fill_to_fit(
   for depth in reverse depths_that_may_fit(entry, style, from, width, end_marks) {
     is_shown = shown_to_depth(entry, from, depth)
     title = print_label(abbreviate(entry.name, is_shown), style, end_marks)
+
+    // A user's proof of `fit` needs this step, so keep it if `--prune` takes it out.
+    prove prints(title, entry.name, is_shown, style, end_marks is :left_off)
     if fits(title, width) { return title }
   }
 

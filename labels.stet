@@ -328,7 +328,14 @@ pub fn fit(
   labels = Labels.new(split_names, is_required, from)
   options = FitOptions { width, from, fill, trim_ends }
   titles = fit_entries(labels.entries, names, style, is_required, options)
-  Titles.new(names, labels.in_order_of(split_names, titles, title => copy title))
+  all = labels.in_order_of(split_names, titles, title => copy title)
+  spec positions = split_names.map(name => labels.position_of(name))
+  prove every at, position in positions {
+    0 <= position < titles.size and labels.entries[position].name == split_names[at]
+  }
+
+  prove every at, position in positions { all[at] == titles[position] }
+  Titles.new(names, all)
 }
 
 // Three common choices for `is_required`.

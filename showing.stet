@@ -60,6 +60,9 @@ pub spec fn prints(
   style: Style,
   trim_ends: Bool,
 ) -> Bool {
+  // Every text is within this limit, but a user's proof has to be told so.
+  if any part in parts { part.size > Size.max_items() } { return false }
+
   is_shown.size == parts.size and any label: Label<Text> {
     identical(label.pieces, abbreviation(parts, is_shown, parts.size))
       and is_print_of(title, label, style, trim_ends)

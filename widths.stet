@@ -29,6 +29,8 @@ internal const max_step = 4 * max_text_width
 // A sum has a step for each item of a list, and a list's size is at most 2^56.
 internal const max_total = i128(max_step) * (1 << 56)
 
+internal type TextWidth = Int where 0 <= it <= max_text_width
+
 // It's negative for a joiner, which can make one emoji of the two beside it.
 internal type LeastWidth = Int where -2 * emoji_width <= it <= max_text_width
 
