@@ -101,7 +101,7 @@ internal fn choose_answers(
   // Labels such as "f" and "…/f" differ only in their end marks, so they have to keep them.
   goes_back = settle_clashes(texts_of(wanted), texts_of(marked))
 
-  // A user who relies on our claims proves them again, and these two steps spare a long search.
+  // A user who relies on our claims proves them again, and this step spares a long search.
   prove if every j in 0..entries.size {
     every i in 0..j { entries[i].label != entries[j].label }
   } {

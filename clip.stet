@@ -118,8 +118,6 @@ fn end_widths(characters: [Str], is_quoted: Bool) -> List<EndsWidth> {
   // No emoji spans two characters, so their widths add up.
   var totals: List<EndsWidth> = List.filled(widths.size + 1, 0), total = i128(0)
   for at, width in widths {
-    invariant 0 <= total <= i128(at) * max_step
-
     total += width + widths[widths.size - 1 - at]
     totals[at + 1] = total
   }

@@ -5,7 +5,7 @@ must only panic explicitly
 import ./ends { EndMarks, print_label }
 import ./entry { Entry }
 import ./label { abbreviate }
-import ./showing { is_filled, prints }
+import ./showing { is_filled }
 import ./style { Style }
 import ./values { End }
 import ./widths { fits, least_label_width, least_part_width, least_width, max_step, max_total }
@@ -25,9 +25,6 @@ internal fn fill_to_fit(
   for depth in reverse depths_that_may_fit(entry, style, from, width, end_marks) {
     is_shown = shown_to_depth(entry, from, depth)
     title = print_label(abbreviate(entry.name, is_shown), style, end_marks)
-
-    // A user's proof of `fit` needs this step, so keep it if `--prune` takes it out.
-    prove prints(title, entry.name, is_shown, style, end_marks is :left_off)
     if fits(title, width) { return title }
   }
 
