@@ -1,4 +1,6 @@
-// The rules in NOTES.md, as a caller sees them. This file is only here for its proofs.
+// The rules that compare several calls, as a caller sees them. A rule about one call is a claim on
+// that function, and this file has it proved for any required parts and for each kind of part. It's
+// only here for its proofs. README.md says which rules are proved, and which are only tested.
 
 import ./ends { without_end_gaps }
 import ./label { abbreviation }

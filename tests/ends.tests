@@ -1,4 +1,4 @@
-// Examples of leaving the gap marks off the ends.
+// Examples of leaving the gap marks off the ends, and a slow model of which answers keep them.
 
 import labels { End, Label, Piece, Style, first_part, fit, last_part, no_part, shorten }
 import ./examples { fitted, metrics, shop, spelled }
@@ -188,7 +188,7 @@ test "names that clip alike with their end marks too go back to their labels, wi
   ) == ["backup-monday-full/db.sql (too wide)", "backup-friday-full/db.sql (too wide)"]
 }
 
-// Follows the ticket's words: a gap stays only between two parts.
+// A slow model of leaving off the end marks: a gap stays only between two parts.
 fn inner_pieces(pieces: [Piece<Text>]) -> List<Piece<Text>> {
   positions = List.filled_by(pieces.size, at => at).filter(at => {
     pieces[..at + 1].any(piece => piece is :part(_))

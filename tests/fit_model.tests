@@ -44,7 +44,7 @@ fn Request.clip(self, part: Text, k: Int) -> Text {
   if display_width(@print([clipped])) < display_width(@print([part])) { clipped } else { part }
 }
 
-// Lists every title that a name could have, in the order that the ticket prefers them.
+// Lists every title that a name could have, best first: filled, the label, and then clipped.
 fn Request.choices(self, entry: Entry<Text>, label: Text, trim_ends: Bool) -> List<Text> {
   name = entry.name
   positions = List.filled_by(name.size, at => at)

@@ -1,4 +1,5 @@
-// Checks the rules in NOTES.md, and compares the package with a slow model, on many small sets.
+// Checks the rules for labels, and compares `Labels` with a slow model, on many small sets.
+// ends.tests and fit_model.tests do the same for answers without end marks, and for titles.
 
 import labels { End, Labels, Piece }
 
