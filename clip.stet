@@ -9,7 +9,7 @@ import ./label { abbreviate }
 import ./showing { is_clip_of, is_clipped, prints }
 import ./style { Style, escaped, quoted }
 import ./widths {
-  TextWidth, any_joins_emoji, can_join, fits, least_label_width, least_width, max_step, max_total,
+  TextWidth, any_joins_emoji, can_join, fits, least_label_width, least_width, max_step,
 }
 
 // A clipped part keeps at least this many characters at each end.
@@ -17,9 +17,6 @@ const least_kept = 2
 
 // A few widths, added or taken off. What a gap mark adds is negative if it makes one emoji of two.
 type StepWidth = Int where -max_step <= it <= max_step
-
-// The sum of the widths of the characters that a clip keeps.
-type EndsWidth = i128 where 0 <= it <= max_total
 
 // Returns the clipped title that keeps the most characters and fits, or none if none fits.
 internal fn clip_to_fit(
@@ -91,9 +88,26 @@ fn most_saved(part: Str, style: Style) -> List<Int> {
   stays_quoted = style.ends_need_quotes(start: part, end: end)
 
   replaced = replaced_width(part, style, stays_quoted)
-  ends = end_widths(characters, stays_quoted)
-  gaps = least_gap_widths(part, characters, style.gap)
-  List.filled_by(characters.size + 1, kept => Int(max(replaced - ends[kept] - gaps[kept], 0)))
+  widths = printed_widths(characters, stays_quoted)
+
+  // Measuring the gap mark beside each character is slower, and few parts need it.
+  least_gap = least_width(style.gap)
+  measures_gap = may_join(style.gap, part, characters)
+
+  // No emoji spans two characters, so their widths add up.
+  var savings = List.filled(widths.size + 1, 0), ends = i128(0)
+  for at, width in widths {
+    ends += width + widths[widths.size - 1 - at]
+    gap: StepWidth = if measures_gap {
+      least_gap_width(characters, at + 1, style.gap)
+    } else {
+      least_gap
+    }
+
+    savings[at + 1] = Int(max(replaced - ends - gap, 0))
+  }
+
+  savings
 }
 
 // Returns the columns that a clip's two ends and its gap mark take the place of.
@@ -107,42 +121,22 @@ fn replaced_width(part: Str, style: Style, stays_quoted: Bool) -> StepWidth {
   width + display_width(part) - least_width(part, between: style.separator)
 }
 
-// Says, by the number of characters kept, how wide the two ends print.
-fn end_widths(characters: [Str], is_quoted: Bool) -> List<EndsWidth> {
-  claim result.size == characters.size + 1
-
-  widths: List<TextWidth> = characters.map(character => {
+fn printed_widths(characters: [Str], is_quoted: Bool) -> List<TextWidth> {
+  characters.map(character => {
     if is_quoted { display_width(escaped(character)) } else { display_width(character) }
   })
-
-  // No emoji spans two characters, so their widths add up.
-  var totals: List<EndsWidth> = List.filled(widths.size + 1, 0), total = i128(0)
-  for at, width in widths {
-    total += width + widths[widths.size - 1 - at]
-    totals[at + 1] = total
-  }
-
-  totals
 }
 
-// Says, by the number of characters kept, the fewest columns that the gap mark adds to them.
-fn least_gap_widths(part: Str, characters: [Str], gap: Str) -> List<StepWidth> {
-  claim result.size == characters.size + 1
-
-  // Measuring the gap mark beside each character is slower, and few parts need it.
-  may_join = not part.is_ascii() and can_join(gap) and any_joins_emoji(characters)
-  if not may_join { return List.filled(characters.size + 1, least_width(gap)) }
-
-  List.filled_by(characters.size + 1, kept => {
-    least_gap_width(characters.first_items(kept), gap, characters.last_items(kept))
-  })
+// Whether the gap mark could be in the same emoji as any of this part's characters.
+fn may_join(gap: Str, part: Str, characters: [Str]) -> Bool {
+  not part.is_ascii() and can_join(gap) and any_joins_emoji(characters)
 }
 
-// Returns the fewest columns that the gap mark adds between these characters. An emoji that runs
-// through it can take in the nearest two on each side, and no more.
-fn least_gap_width(head: [Str], gap: Str, tail: [Str]) -> StepWidth {
-  before = head.last_items(2).join("")
-  after = tail.first_items(2).join("")
+// Returns the fewest columns that the gap mark adds to a clip that keeps this many characters. An
+// emoji that runs through it can take in the nearest two on each side, and no more.
+fn least_gap_width(characters: [Str], kept: Size, gap: Str) -> StepWidth {
+  before = characters.first_items(kept).last_items(2).join("")
+  after = characters.last_items(kept).first_items(2).join("")
   least_width("{before}{gap}{after}") - display_width(before) - display_width(after)
 }
 
